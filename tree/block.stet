@@ -1,0 +1,71 @@
+// The smallest cluster: 4,096 keys, packed into 64 words with a bit for each key.
+//
+// One instruction finds a word's first or last bit, so a block needs no stored minimum or maximum.
+// That makes updates about twice as fast as they are with a Node over single words.
+
+import ./cluster { Cluster }
+
+// Bit i of the summary is set exactly when words[i] isn't 0.
+pub type Block { summary: u64, words: [u64; 64] }
+
+pub Block is Cluster {
+  max_width = 12
+
+  fn empty(_width: Int) -> Block { Block { summary: 0, words: [0; 64] } }
+
+  fn is_empty(self) -> Bool { @summary == 0 }
+
+  fn minimum(self) -> Int { @first_key_in(lowest_bit(@summary)) }
+
+  fn maximum(self) -> Int { @last_key_in(highest_bit(@summary)) }
+
+  fn insert(edit self, key: Int) {
+    (word, bit) = split(key)
+    @words[word] |= u64(1) << bit
+    @summary |= u64(1) << word
+  }
+
+  fn remove(edit self, key: Int) {
+    (word, bit) = split(key)
+    @words[word] &= ~(u64(1) << bit)
+
+    // Whether the word is now empty is hard to predict, so this avoids a branch.
+    @summary &= ~(u64(Int(@words[word] == 0)) << word)
+  }
+
+  fn successor(self, key: Int) -> Int? {
+    (word, bit) = split(key)
+    later_keys = bits_above(@words[word], bit)
+    if later_keys != 0 { return join(word, lowest_bit(later_keys)) }
+
+    later_words = bits_above(@summary, word)
+    if later_words == 0 { none } else { @first_key_in(lowest_bit(later_words)) }
+  }
+
+  fn predecessor(self, key: Int) -> Int? {
+    (word, bit) = split(key)
+    earlier_keys = bits_below(@words[word], bit)
+    if earlier_keys != 0 { return join(word, highest_bit(earlier_keys)) }
+
+    earlier_words = bits_below(@summary, word)
+    if earlier_words == 0 { none } else { @last_key_in(highest_bit(earlier_words)) }
+  }
+}
+
+fn Block.first_key_in(self, word: Int) -> Int { join(word, lowest_bit(@words[word])) }
+
+fn Block.last_key_in(self, word: Int) -> Int { join(word, highest_bit(@words[word])) }
+
+// A key's word, and its bit in that word.
+fn split(key: Int) -> (Int, Int) { (key >> 6, key & 63) }
+
+fn join(word: Int, bit: Int) -> Int { word * 64 + bit }
+
+fn lowest_bit(bits: u64) -> Int { bits.trailing_zeros() }
+
+fn highest_bit(bits: u64) -> Int { 63 - bits.leading_zeros() }
+
+// The mask's top bits are meant to fall off the end.
+fn bits_above(bits: u64, position: Int) -> u64 { bits & (~u64(1) <<% position) }
+
+fn bits_below(bits: u64, position: Int) -> u64 { bits & ((u64(1) << position) - 1) }
