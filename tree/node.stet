@@ -1,0 +1,112 @@
+// One level of a van Emde Boas tree, which doubles the key width that its clusters can hold.
+//
+// A key's high bits choose a cluster, and its low bits are its key there. Each operation descends
+// into just one of a cluster and the summary, and asks the other for something that takes constant
+// time. So the steps grow with the number of levels, which is the logarithm of the width.
+
+import ./cluster { Cluster }
+
+// An empty node's maximum is below every key and its minimum is above them all, so a search needs
+// no separate test for it.
+const no_minimum: i32 = i32.max_value()
+const no_maximum: i32 = -1
+
+pub type Node<C: Cluster> {
+  // The first key is kept only here, and not in a cluster. That's why inserting into an empty node
+  // and removing a node's only key don't descend.
+  first: i32,
+  last: i32,
+  // The indexes of the clusters that aren't empty.
+  summary: C,
+  clusters: List<C>,
+}
+
+pub Node<C> is Cluster {
+  max_width = 2 * C.max_width
+
+  fn empty(width: Int) -> Node<C> {
+    index_width = max(width - C.max_width, 0)
+    Node {
+      first: no_minimum,
+      last: no_maximum,
+      summary: C.empty(index_width),
+      clusters: List.filled(1 << index_width, C.empty(C.max_width)),
+    }
+  }
+
+  fn is_empty(self) -> Bool { @last == no_maximum }
+
+  fn minimum(self) -> Int { @first }
+
+  fn maximum(self) -> Int { @last }
+
+  fn insert(edit self, key: Int) {
+    if @is_empty() {
+      (@first, @last) = (i32(key), i32(key))
+      return
+    }
+
+    // If the new key comes first, it's the old first key that goes into a cluster.
+    (index, low) = split<C>(max(key, Int(@first)))
+    @first = min(@first, i32(key))
+    @last = max(@last, i32(key))
+
+    edit cluster = @clusters[index]
+    if cluster.is_empty() { @summary.insert(index) }
+    cluster.insert(low)
+  }
+
+  fn remove(edit self, key: Int) {
+    if @first == @last {
+      (@first, @last) = (no_minimum, no_maximum)
+      return
+    }
+
+    // If the first key goes, the second takes its place, and so leaves its cluster.
+    var leaving = key
+    if key == @first {
+      leaving = @first_key_in(@summary.minimum())
+      @first = i32(leaving)
+    }
+
+    (index, low) = split<C>(leaving)
+    edit cluster = @clusters[index]
+    cluster.remove(low)
+    if cluster.is_empty() { @summary.remove(index) }
+
+    if leaving == @last {
+      @last = if @summary.is_empty() { @first } else { i32(@last_key_in(@summary.maximum())) }
+    }
+  }
+
+  // A cluster that has no successor says so at this first test, without descending. So the search
+  // can try the key's own cluster, and still descend only once.
+  fn successor(self, key: Int) -> Int? {
+    if key >= @last { return none }
+    if key < @first { return Int(@first) }
+
+    (index, low) = split<C>(key)
+    if @clusters[index].successor(low) is some(found) { return join<C>(index, found) }
+    @first_key_in(@summary.successor(index) else panic("the last key is in a later cluster"))
+  }
+
+  fn predecessor(self, key: Int) -> Int? {
+    if key <= @first { return none }
+    if key > @last { return Int(@last) }
+
+    (index, low) = split<C>(key)
+    if @clusters[index].predecessor(low) is some(found) { return join<C>(index, found) }
+    if @summary.predecessor(index) is some(earlier) { @last_key_in(earlier) } else { Int(@first) }
+  }
+}
+
+fn Node.first_key_in(self, index: Int) -> Int { join<C>(index, @clusters[index].minimum()) }
+
+fn Node.last_key_in(self, index: Int) -> Int { join<C>(index, @clusters[index].maximum()) }
+
+// The index of a key's cluster, and its key in that cluster.
+fn split<C: Cluster>(key: Int) -> (Int, Int) {
+  (key >> C.max_width, key & ((1 << C.max_width) - 1))
+}
+
+fn join<C: Cluster>(index: Int, low: Int) -> Int { (index << C.max_width) | low }
