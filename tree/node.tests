@@ -1,3 +1,4 @@
+import random
 import ./block { Block }
 import ./model { Checked }
 
@@ -68,4 +69,98 @@ test "three levels agree with a sorted list" (seed: Int) {
 
 test "a node of blocks agrees with a sorted list" (seed: Int) {
   model.expect_random_run_matches<Node<Block>>(each(13, 19), seed)
+}
+
+port Meter {
+  count_call()
+}
+
+type Tally { count: Int = 0 }
+
+Tally is Meter {
+  fn count_call(edit self) { @count += 1 }
+}
+
+with Meter = Tally {}
+
+// Counts every call that a node makes on a cluster or its summary.
+type Metered<C: Cluster> { inner: C }
+
+Metered<C> is Cluster {
+  max_width = C.max_width
+
+  fn empty(width: Int) -> Metered<C> { Metered { inner: C.empty(width) } }
+
+  fn is_empty(self) -> Bool {
+    Meter.count_call()
+    @inner.is_empty()
+  }
+
+  fn minimum(self) -> Int {
+    Meter.count_call()
+    @inner.minimum()
+  }
+
+  fn maximum(self) -> Int {
+    Meter.count_call()
+    @inner.maximum()
+  }
+
+  fn insert(edit self, key: Int) {
+    Meter.count_call()
+    @inner.insert(key)
+  }
+
+  fn remove(edit self, key: Int) {
+    Meter.count_call()
+    @inner.remove(key)
+  }
+
+  fn successor(self, key: Int) -> Int? {
+    Meter.count_call()
+    @inner.successor(key)
+  }
+
+  fn predecessor(self, key: Int) -> Int? {
+    Meter.count_call()
+    @inner.predecessor(key)
+  }
+}
+
+type Level<C: Cluster> = Node<Metered<C>>
+
+// Fills the whole key range in a random order and empties it in another, so that the tree is seen
+// at every density.
+fn expect_calls_within<C: Cluster>(levels: Int) {
+  var tree = C.empty(C.max_width), rng = random.new(levels)
+  var keys = List.filled_by(1 << C.max_width, key => key)
+  for is_filling in [true, false] {
+    rng.shuffle(edit keys)
+    for key in keys {
+      if is_filling {
+        expect calls_made(() => tree.insert(key)) <= 3 * levels
+      } else {
+        expect calls_made(() => tree.remove(key)) <= 6 * levels
+      }
+
+      probe = rng.below(keys.size)
+      expect calls_made(() => { _ = tree.successor(probe) }) <= 3 * levels
+      expect calls_made(() => { _ = tree.predecessor(probe) }) <= 3 * levels
+      expect calls_made(() => { _ = (tree.minimum(), tree.maximum()) }) == 0
+    }
+  }
+}
+
+fn calls_made(operation: fn()) -> Int {
+  before = Meter.count
+  operation()
+  Meter.count - before
+}
+
+test "doubling the width adds a fixed number of calls" {
+  set_time_limit(120s)
+  expect_calls_within<Level<Pair>>(1)
+  expect_calls_within<Level<Level<Pair>>>(2)
+  expect_calls_within<Level<Level<Level<Pair>>>>(3)
+  expect_calls_within<Level<Level<Level<Level<Pair>>>>>(4)
 }
