@@ -1,3 +1,75 @@
 // An ordered map for small integer keys, built as a van Emde Boas tree.
+//
+// The steps that a call takes are bounded by the logarithm of the key width, however many entries
+// there are. In return, a map lays out room for every possible key when it's made.
 
 pub module
+
+import ./tree/cluster { Cluster }
+import ./tree/key_tree { KeyTree }
+
+// Each bit doubles a map's memory. At this width, a map of Ints takes 4 GiB even when it's empty.
+pub const max_width = 28
+
+// The number of bits in a key. A map's keys run from 0 to 2^width - 1.
+pub type Width = Int where 0 <= it <= max_width
+
+pub data OutOfRange { key: Int, max_key: Int }
+
+OutOfRange is Shown {
+  fn text(self) -> Text { "key {@key} is outside the map's range of 0 to {@max_key}" }
+}
+
+pub type VebMap<V: Owned> {
+  pub readonly width: Width,
+  pub readonly size: Size,
+  // There's a slot for every key, so a lookup doesn't need the tree.
+  slots: List<V?>,
+  // The keys whose slots are filled, in order.
+  keys: KeyTree,
+} where slots.size == 1 << width
+
+// Makes an empty map. This takes time and memory in proportion to 2^width.
+pub fn VebMap.new(width: Width) -> VebMap<V> {
+  slots = List<V?>.filled_by(1 << width, _ => none)
+  VebMap { width, size: 0, slots, keys: KeyTree.empty(width) }
+}
+
+// The largest key that the map accepts.
+pub fn VebMap.max_key(self) -> Int { @slots.size - 1 }
+
+pub fn VebMap.is_empty(self) -> Bool { @size == 0 }
+
+pub fn VebMap.has(self, key: Int) -> Bool fails OutOfRange { @get(key) is not none }
+
+// Returns the value itself and not a copy, so `if edit map.get(key) is some(value)` can change it
+// in place.
+pub fn VebMap.get(self, key: Int) -> edit V? fails OutOfRange {
+  @check_range(key)
+  try @slots[key]
+}
+
+// Stores a value, and returns the one that it replaced, if there was one.
+pub fn VebMap.insert(edit self, key: Int, take value: V) -> ignorable V? fails OutOfRange {
+  @check_range(key)
+  replaced = replace(edit @slots[key], some(value))
+  if replaced is none {
+    @keys.insert(key)
+    @size += 1
+  }
+
+  replaced
+}
+
+// Deletes a key, and returns its value if it had one.
+pub fn VebMap.remove(edit self, key: Int) -> ignorable V? fails OutOfRange {
+  @check_range(key)
+  removed = try @slots[key].take()
+  @keys.remove(key)
+  @size -= 1
+  removed
+}
+
+fn VebMap.check_range(self, key: Int) fails OutOfRange {
+  if key < 0 or key > @max_key() { fail OutOfRange { key, max_key: @max_key() } }
+}

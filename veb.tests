@@ -1,0 +1,55 @@
+test "a key gives the value that was last stored under it" {
+  var names = VebMap<Text>.new(8)
+  expect names.is_empty() and names.get(7) is none
+  expect names.insert(7, "gull") is none
+  expect names.insert(7, "tern") == "gull"
+  expect names.get(7) == "tern" and names.has(7) and names.size == 1
+  expect names.remove(7) == "tern"
+  expect names.remove(7) is none
+  expect not names.has(7) and names.is_empty()
+}
+
+test "a value can be changed in place" {
+  var queues = VebMap<List<Int>>.new(4)
+  queues.insert(3, [1])
+  if edit queues.get(3) is some(queue) { queue.push(2) }
+  expect queues.get(3) == [1, 2].list()
+}
+
+unique type Ticket { number: Int }
+
+test "a value needn't be copyable" {
+  var tickets = VebMap<Ticket>.new(4)
+  expect tickets.insert(9, Ticket { number: 1 }) is none
+  expect tickets.remove(9)?.number == 1
+}
+
+test "a value that's none isn't mistaken for a missing key" {
+  var map = VebMap<Int?>.new(4)
+  nothing: Int? = none
+  map.insert(2, nothing)
+  expect map.has(2) and map.size == 1
+  expect map.remove(2) is some(value) and value is none
+  expect map.is_empty()
+}
+
+test "a key that's out of range is refused, and nothing changes" {
+  width = each(0, 1, 6, 12, 13)
+  max_key = (1 << width) - 1
+  key = each(-1, max_key + 1, 1 << 32, Int.min_value(), Int.max_value())
+
+  var map = VebMap<Int>.new(width)
+  map.insert(0, 1)
+  map.insert(max_key, 2)
+  before = copy map
+
+  expect map.insert(key, 3) fails OutOfRange { key, max_key }
+  expect map.remove(key) fails OutOfRange { key, max_key }
+  expect map.get(key) fails OutOfRange { key, max_key }
+  expect map.has(key) fails OutOfRange { key, max_key }
+  expect map == before
+}
+
+expect "{OutOfRange { key: 16, max_key: 15 }}" == "key 16 is outside the map's range of 0 to 15"
+expect Width.of(-1) is none and Width.of(28) == 28 and Width.of(29) is none
+expect max_width <= KeyTree.max_width
