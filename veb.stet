@@ -20,6 +20,9 @@ OutOfRange is Shown {
   fn text(self) -> Text { "key {@key} is outside the map's range of 0 to {@max_key}" }
 }
 
+// A key and its value, which is borrowed from the map.
+pub data Entry<K, V> { key: K, value: read V }
+
 pub type VebMap<V: Owned> {
   pub readonly width: Width,
   pub readonly size: Size,
@@ -68,6 +71,33 @@ pub fn VebMap.remove(edit self, key: Int) -> ignorable V? fails OutOfRange {
   @keys.remove(key)
   @size -= 1
   removed
+}
+
+// The entry with the smallest key.
+pub fn VebMap.minimum(self) -> Entry<Int, V>? {
+  if @is_empty() { none } else { @entry_at(@keys.minimum()) }
+}
+
+// The entry with the largest key.
+pub fn VebMap.maximum(self) -> Entry<Int, V>? {
+  if @is_empty() { none } else { @entry_at(@keys.maximum()) }
+}
+
+// The nearest entry that's strictly above a key, which needn't be in the map.
+pub fn VebMap.successor(self, key: Int) -> Entry<Int, V>? fails OutOfRange {
+  @check_range(key)
+  @entry_at(try @keys.successor(key))
+}
+
+// The nearest entry that's strictly below a key, which needn't be in the map.
+pub fn VebMap.predecessor(self, key: Int) -> Entry<Int, V>? fails OutOfRange {
+  @check_range(key)
+  @entry_at(try @keys.predecessor(key))
+}
+
+fn VebMap.entry_at(self, key: Int) -> Entry<Int, V> {
+  value = @slots[key] else panic("every key in the tree has a value")
+  Entry { key, value }
 }
 
 fn VebMap.check_range(self, key: Int) fails OutOfRange {

@@ -47,9 +47,24 @@ test "a key that's out of range is refused, and nothing changes" {
   expect map.remove(key) fails OutOfRange { key, max_key }
   expect map.get(key) fails OutOfRange { key, max_key }
   expect map.has(key) fails OutOfRange { key, max_key }
+  expect map.successor(key) fails OutOfRange { key, max_key }
+  expect map.predecessor(key) fails OutOfRange { key, max_key }
   expect map == before
 }
 
 expect "{OutOfRange { key: 16, max_key: 15 }}" == "key 16 is outside the map's range of 0 to 15"
 expect Width.of(-1) is none and Width.of(28) == 28 and Width.of(29) is none
 expect max_width <= KeyTree.max_width
+
+test "neighbors are strictly above or below, whether or not the key is in the map" {
+  var map = VebMap<Text>.new(16)
+  expect map.minimum() is none and map.maximum() is none
+  expect map.successor(0) is none and map.predecessor(65_535) is none
+
+  map.insert(40_000, "far")
+  map.insert(5, "near")
+  expect map.minimum()?.value == "near" and map.maximum()?.value == "far"
+  expect map.successor(4)?.key == 5 and map.successor(5)?.key == 40_000
+  expect map.predecessor(40_001)?.key == 40_000 and map.predecessor(40_000)?.key == 5
+  expect map.successor(40_000) is none and map.predecessor(5) is none
+}

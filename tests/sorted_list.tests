@@ -1,0 +1,99 @@
+// Compares the map, as its users see it, with a plain sorted list of entries.
+
+import random
+import veb { Entry, VebMap, Width }
+
+type Pair = (Int, u8)
+
+// The map and the list, which are given the same calls.
+type Both { map: VebMap<u8>, pairs: List<Pair> = [] }
+
+fn Both.new(width: Width) -> Both { Both { map: VebMap<u8>.new(width) } }
+
+fn Both.insert(edit self, key: Int, value: u8) {
+  expect @map.insert(key, value) == value_in(@pairs, key)
+  @pairs.retain(pair => pair.0 != key)
+  @pairs.insert(@pairs.count(pair => pair.0 < key), (key, value))
+}
+
+fn Both.remove(edit self, key: Int) {
+  expect @map.remove(key) == value_in(@pairs, key)
+  @pairs.retain(pair => pair.0 != key)
+}
+
+fn Both.expect_same_answers(self, key: Int) {
+  expect @map.size == @pairs.size and @map.is_empty() == @pairs.is_empty()
+  expect @map.get(key) == value_in(@pairs, key)
+  expect @map.has(key) == @pairs.any(pair => pair.0 == key)
+  expect as_pair(@map.minimum()) == @pairs.first()
+  expect as_pair(@map.maximum()) == @pairs.last()
+  expect as_pair(@map.successor(key)) == @pairs.first_where(pair => pair.0 > key)
+  expect as_pair(@map.predecessor(key)) == @pairs.last_where(pair => pair.0 < key)
+}
+
+fn Both.expect_same_walks(self) {
+  var upward = List<Pair>(), next = as_pair(@map.minimum())
+  while next is some(pair) {
+    upward.push(pair)
+    next = as_pair(@map.successor(pair.0))
+  }
+
+  var downward = List<Pair>(), previous = as_pair(@map.maximum())
+  while previous is some(pair) {
+    downward.push(pair)
+    previous = as_pair(@map.predecessor(pair.0))
+  }
+
+  expect upward == @pairs and downward == @pairs.reversed()
+}
+
+fn value_in(pairs: [Pair], key: Int) -> u8? { pairs.first_where(pair => pair.0 == key)?.1 }
+
+fn as_pair(entry: Entry<Int, u8>?) -> Pair? { entry.map(found => (found.key, copy found.value)) }
+
+// Keys on each side of the edges of words and blocks. There are few, so steps often share one.
+const edge_keys = [0, 1, 63, 64, 4095, 4096, 4097, 8191, 8192, 16_383]
+
+type Pick = Int where 0 <= it < 10
+type Step = insert(Pick, u8) | remove(Pick) | insert_and_remove(Pick)
+
+test "any steps give a sorted list's answers" (steps: List<Step>) {
+  var both = Both.new(14)
+  for step in steps {
+    match step {
+      :insert(pick, value) => both.insert(edge_keys[pick], value)
+      :remove(pick) => both.remove(edge_keys[pick])
+
+      // The list is left out of this one, so the map has to end up as it was.
+      :insert_and_remove(pick) => if not both.map.has(edge_keys[pick]) {
+        both.map.insert(edge_keys[pick], 1)
+        expect both.map.remove(edge_keys[pick]) == 1
+      }
+    }
+
+    for key in edge_keys { both.expect_same_answers(key) }
+  }
+
+  both.expect_same_walks()
+}
+
+test "a long run gives a sorted list's answers" {
+  set_time_limit(120s)
+  width = each(0, 1, 2, 5, 6, 7, 11, 12, 13, 18, 24, 25)
+  var both = Both.new(width), rng = random.new(width), key = 0
+  for _ in 0..1500 {
+    // The next key differs from a recent or a stored one in some number of low bits.
+    if rng.below(2) == 0 { key = rng.choice(both.pairs)?.0 else key }
+    key ^= rng.below(1 << rng.below(width + 1))
+
+    if rng.below(2) == 0 { both.insert(key, u8(rng.below(256))) } else { both.remove(key) }
+    both.expect_same_answers(key)
+    both.expect_same_answers(rng.below(1 << width))
+  }
+
+  both.expect_same_walks()
+  while rng.choice(both.pairs)?.0 is some(stored) {
+    both.remove(stored)
+    both.expect_same_answers(stored)
+  }
+}
