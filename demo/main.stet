@@ -1,0 +1,58 @@
+// Two programs that use the package: a packet scheduler, and one side of an exchange's order book.
+
+import veb { VebMap }
+import veb/keyed { KeyedMap }
+
+// A queue for each priority that has packets waiting. The lowest number is the most urgent.
+type Scheduler { queues: VebMap<Deque<Text>> }
+
+fn Scheduler.enqueue(edit self, priority: Int, take packet: Text) {
+  if not @queues.has(priority) { @queues.insert(priority, Deque()) }
+  if edit @queues.get(priority) is some(queue) { queue.push_back(packet) }
+}
+
+fn Scheduler.dequeue(edit self) -> Text? {
+  priority = try @queues.minimum()?.key
+  edit queue = try @queues.get(priority)
+  packet = queue.pop_front()
+  if queue.is_empty() { @queues.remove(priority) }
+  packet
+}
+
+fn schedule_packets() {
+  var scheduler = Scheduler { queues: VebMap<Deque<Text>>.new(8) }
+  scheduler.enqueue(200, "backup")
+  scheduler.enqueue(3, "voice 1")
+  scheduler.enqueue(40, "video")
+  scheduler.enqueue(3, "voice 2")
+  scheduler.enqueue(256, "stray") catch e { Console.print("dropped a packet: {e}") }
+  while scheduler.dequeue() is some(packet) { Console.print("sent {packet}") }
+}
+
+type Usd = Decimal(2)
+
+// Every price is a whole number of cents, so this keeps prices distinct and in order.
+fn cents(price: Usd) -> Int { price.units }
+
+fn find_price_levels() {
+  // The shares on offer at each price. 20 bits reach $10,485.75.
+  var offers = KeyedMap<Usd, Int>.new(20, cents)
+  offers.insert(101.25, 300)
+  offers.insert(99.50, 120)
+  offers.insert(104.00, 75)
+
+  if offers.predecessor(101.00) is some(level) {
+    Console.print("nearest below $101.00: {level.value} shares at ${level.key}")
+  }
+
+  var next = offers.minimum()
+  while next is some(level) {
+    Console.print("offered: {level.value} shares at ${level.key}")
+    next = offers.successor(level.key)
+  }
+}
+
+fn main() {
+  schedule_packets()
+  find_price_levels()
+}
