@@ -8,7 +8,7 @@ pub module
 import ./tree/cluster { Cluster }
 import ./tree/key_tree { KeyTree }
 
-// Each bit doubles a map's memory. At this width, a map of Ints takes 4 GiB even when it's empty.
+// Each bit doubles a map's memory. At this width, a map of Ints takes 2.3 GiB even when empty.
 pub const max_width = 28
 
 // The number of bits in a key. A map's keys run from 0 to 2^width - 1.
@@ -31,9 +31,13 @@ pub type VebMap<V: Owned> {
   // The keys whose slots are filled, in order.
   keys: KeyTree,
 } where slots.size == 1 << width
+  claim @size == @slots.count(slot => slot is not none)
 
 // Makes an empty map. This takes time and memory in proportion to 2^width.
 pub fn VebMap.new(width: Width) -> VebMap<V> {
+  claim result.width == width and result.size == 0
+  claim every key: Int { result.value_at(key) is none }
+
   slots = List<V?>.filled_by(1 << width, _ => none)
   VebMap { width, size: 0, slots, keys: KeyTree.empty(width) }
 }
@@ -43,7 +47,12 @@ pub fn VebMap.max_key(self) -> Int { @slots.size - 1 }
 
 pub fn VebMap.is_empty(self) -> Bool { @size == 0 }
 
-pub fn VebMap.has(self, key: Int) -> Bool fails OutOfRange { @get(key) is not none }
+pub fn VebMap.has(self, key: Int) -> Bool fails OutOfRange {
+  claim fails == not @accepts(key)
+  claim if succeeds { result == (@value_at(key) is not none) }
+
+  @get(key) is not none
+}
 
 // Returns the value itself and not a copy, so `if edit map.get(key) is some(value)` can change it
 // in place.
@@ -54,6 +63,12 @@ pub fn VebMap.get(self, key: Int) -> edit V? fails OutOfRange {
 
 // Stores a value, and returns the one that it replaced, if there was one.
 pub fn VebMap.insert(edit self, key: Int, take value: V) -> ignorable V? fails OutOfRange {
+  claim fails == not @accepts(key)
+  claim if fails { identical(self, old self) }
+  claim if succeeds { identical(result, (old self).value_at(key)) }
+  claim if succeeds { identical(@value_at(key), some(old value)) }
+  claim @differs_only_at(key, old self)
+
   @check_range(key)
   replaced = replace(edit @slots[key], some(value))
   if replaced is none {
@@ -66,6 +81,12 @@ pub fn VebMap.insert(edit self, key: Int, take value: V) -> ignorable V? fails O
 
 // Deletes a key, and returns its value if it had one.
 pub fn VebMap.remove(edit self, key: Int) -> ignorable V? fails OutOfRange {
+  claim fails == not @accepts(key)
+  claim if fails { identical(self, old self) }
+  claim if succeeds { identical(result, (old self).value_at(key)) }
+  claim @value_at(key) is none
+  claim @differs_only_at(key, old self)
+
   @check_range(key)
   removed = try @slots[key].take()
   @keys.remove(key)
@@ -85,12 +106,16 @@ pub fn VebMap.maximum(self) -> Entry<Int, V>? {
 
 // The nearest entry that's strictly above a key, which needn't be in the map.
 pub fn VebMap.successor(self, key: Int) -> Entry<Int, V>? fails OutOfRange {
+  claim fails == not @accepts(key)
+
   @check_range(key)
   @entry_at(try @keys.successor(key))
 }
 
 // The nearest entry that's strictly below a key, which needn't be in the map.
 pub fn VebMap.predecessor(self, key: Int) -> Entry<Int, V>? fails OutOfRange {
+  claim fails == not @accepts(key)
+
   @check_range(key)
   @entry_at(try @keys.predecessor(key))
 }
@@ -102,4 +127,18 @@ fn VebMap.entry_at(self, key: Int) -> Entry<Int, V> {
 
 fn VebMap.check_range(self, key: Int) fails OutOfRange {
   if key < 0 or key > @max_key() { fail OutOfRange { key, max_key: @max_key() } }
+}
+
+// The claims above are written in terms of these definitions, which are never compiled.
+
+pub spec fn VebMap.accepts(self, key: Int) -> Bool { 0 <= key < 1 << @width }
+
+pub spec fn VebMap.value_at(self, key: Int) -> V? {
+  if @accepts(key) { @slots[key] } else { none }
+}
+
+pub spec fn VebMap.differs_only_at(self, key: Int, before: VebMap<V>) -> Bool {
+  @width == before.width and every other: Int {
+    other == key or identical(@value_at(other), before.value_at(other))
+  }
 }
