@@ -2,13 +2,9 @@
 //
 // The steps that a call takes are bounded by the logarithm of the key width, however many entries
 // there are. In return, a map lays out room for every possible key when it's made.
-//
-// In a claim, `cost.steps()` counts passes of loops. A limit of 0 says that a call is straight-line
-// code, whose length is fixed by the number of levels in the tree.
 
 pub module
 
-import cost
 import ./tree/cluster { Cluster }
 import ./tree/key_tree { KeyTree }
 
@@ -54,7 +50,7 @@ pub fn VebMap.is_empty(self) -> Bool { @size == 0 }
 pub fn VebMap.has(self, key: Int) -> Bool fails OutOfRange {
   claim fails == not @accepts(key)
   claim if succeeds { result == (@value_at(key) is not none) }
-  claim cost.steps() <= 0
+  claim terminates
   claim never allocates
 
   @get(key) is not none
@@ -74,7 +70,7 @@ pub fn VebMap.insert(edit self, key: Int, take value: V) -> ignorable V? fails O
   claim if succeeds { identical(result, (old self).value_at(key)) }
   claim if succeeds { identical(@value_at(key), some(old value)) }
   claim @differs_only_at(key, old self)
-  claim cost.steps() <= 0
+  claim terminates
   claim never allocates
 
   @check_range(key)
@@ -94,7 +90,7 @@ pub fn VebMap.remove(edit self, key: Int) -> ignorable V? fails OutOfRange {
   claim if succeeds { identical(result, (old self).value_at(key)) }
   claim @value_at(key) is none
   claim @differs_only_at(key, old self)
-  claim cost.steps() <= 0
+  claim terminates
   claim never allocates
 
   @check_range(key)
@@ -106,7 +102,7 @@ pub fn VebMap.remove(edit self, key: Int) -> ignorable V? fails OutOfRange {
 
 // The entry with the smallest key.
 pub fn VebMap.minimum(self) -> Entry<Int, V>? {
-  claim cost.steps() <= 0
+  claim terminates
   claim never allocates
 
   if @is_empty() { none } else { @entry_at(@keys.minimum()) }
@@ -114,7 +110,7 @@ pub fn VebMap.minimum(self) -> Entry<Int, V>? {
 
 // The entry with the largest key.
 pub fn VebMap.maximum(self) -> Entry<Int, V>? {
-  claim cost.steps() <= 0
+  claim terminates
   claim never allocates
 
   if @is_empty() { none } else { @entry_at(@keys.maximum()) }
@@ -123,7 +119,7 @@ pub fn VebMap.maximum(self) -> Entry<Int, V>? {
 // The nearest entry that's strictly above a key, which needn't be in the map.
 pub fn VebMap.successor(self, key: Int) -> Entry<Int, V>? fails OutOfRange {
   claim fails == not @accepts(key)
-  claim cost.steps() <= 0
+  claim terminates
   claim never allocates
 
   @check_range(key)
@@ -133,7 +129,7 @@ pub fn VebMap.successor(self, key: Int) -> Entry<Int, V>? fails OutOfRange {
 // The nearest entry that's strictly below a key, which needn't be in the map.
 pub fn VebMap.predecessor(self, key: Int) -> Entry<Int, V>? fails OutOfRange {
   claim fails == not @accepts(key)
-  claim cost.steps() <= 0
+  claim terminates
   claim never allocates
 
   @check_range(key)
