@@ -1,2 +1,96 @@
 # veb
-An ordered map for small integer keys, built as a van Emde Boas tree. SPEC.md describes it.
+An ordered map for small integer keys, built as a van Emde Boas tree. It finds the next or previous
+key without searching through its entries, as a packet scheduler or an order book needs to. The
+steps that a call takes are bounded by the logarithm of the key's width, however many entries there
+are.
+
+Add it to a project with `stet add PATH_TO_THIS_FOLDER local/veb`, and then:
+
+```stet
+import local/veb { VebMap }
+
+fn main() {
+  var tasks = VebMap<Text>.new(16)  // Its keys are 0 to 65,535.
+  tasks.insert(500, "backup")
+  tasks.insert(7, "alarm")
+
+  var next = tasks.minimum()
+  while next is some(entry) {
+    Console.print("{entry.key}: {entry.value}")  // "7: alarm", and then "500: backup"
+    next = tasks.successor(entry.key)
+  }
+
+  tasks.insert(70_000, "stray") catch e { Console.print("refused: {e}") }
+}
+```
+
+| Call | What it does |
+|-|-|
+| `VebMap<V>.new(width)` | Makes an empty map for keys of 0 to 28 bits. Check a width that comes from input with `Width.of(n)`, since any other panics. |
+| `insert(key, value)` | Stores a value, and returns the one that it replaced, if any. |
+| `remove(key)` | Deletes a key, and returns its value, if any. |
+| `get(key)`, `has(key)` | Look a key up. You can change the value in place. |
+| `minimum()`, `maximum()` | Return the first or last entry, as a `key` and a borrowed `value`, or none. |
+| `successor(key)`, `predecessor(key)` | Return the nearest entry strictly above or below a key, or none. The key needn't be in the map. |
+| `size`, `is_empty()`, `width`, `max_key()` | Describe the map. |
+
+Every call that takes a key fails with `OutOfRange` if the key is below 0 or above `max_key()`.
+
+## Other types of key
+A `KeyedMap` takes a conversion that gives smaller keys smaller integers, and different keys
+different ones. It can't check that, and treats two keys that share an integer as the same key. It
+has the calls in the table from `insert` to `predecessor`, and `size()` and `is_empty()`.
+
+```stet
+import local/veb/keyed { KeyedMap }
+
+fn shifted(degrees: i8) -> Int { Int(degrees) + 128 }
+
+fn main() {
+  var cities = KeyedMap<i8, Text>.new(8, shifted)
+  cities.insert(-12, "Oslo")
+  cities.insert(24, "Lima")
+  if cities.predecessor(0) is some(entry) { Console.print("{entry.value} is at {entry.key}") }
+}
+```
+
+demo/main.stet has a packet scheduler and an order book.
+
+## Memory and speed
+The smallest clusters hold 4,096 keys in 64 words, with one more word to say which are in use. Each
+level above them doubles the width, so keys of up to 12 bits need no more levels, up to 24 need one,
+and up to 28 need two. Values are kept in a table with a slot for every possible key, so **an empty
+map takes as much memory as a full one**. Choose the narrowest width that fits.
+
+These are rough times for Int values and random keys, from bench/main.stet:
+
+| Width | Memory | Time to make | Entries | A call | The same on a SortedMap |
+|-|-|-|-|-|-|
+| 12 | 37 KiB | 0.04 ms | 1,000 | 5 ns | 45 to 80 ns |
+| 16 | 585 KiB | 0.4 ms | 20,000 | 5 to 50 ns | 100 to 140 ns |
+| 24 | 146 MiB | 0.2 s | 2,000,000 | 50 to 110 ns | 1,200 ns |
+| 28 | 2.3 GiB | 3 s | 2,000,000 | 130 to 250 ns | 1,200 ns |
+
+In a wide map most of that time is cache misses, so a SortedMap can be faster for a few thousand
+keys that are scattered over 24 bits or more.
+
+## What's proved
+These are proved of `VebMap`, for the types of value that the package itself uses, such as Int, and
+for calls that don't panic.
+- A new map is empty. `get` gives the value that was last inserted under a key, until it's removed.
+  `insert` and `remove` return the earlier value, and leave every other key's value alone.
+- `size` is the number of keys that have a value.
+- Inserting a new key and then removing it restores every key's value, and the size.
+- A call refuses a key exactly when it's out of range, and then changes nothing.
+- Lookup, insertion, deletion and the four searches always end, and never allocate.
+
+## What's only tested
+- **That the minimum, maximum, successor and predecessor are the right entries,** including after an
+  insertion is undone. They're compared with a plain sorted list: for every set of keys in a small
+  tree, and in random runs at every width. A script also fills the widest map with all of its keys.
+  That the key which they find has a value is checked on every call.
+- **That the steps are bounded by the logarithm of the width.** No operation has a loop. A test counts
+  the calls between levels, as trees of one to four levels fill and empty, and allows at most six for
+  each level.
+- **That no call panics.** The tree's indexes are checked at run time.
+- **`KeyedMap`, and changes made in place through `get`.**
