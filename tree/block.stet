@@ -4,6 +4,7 @@
 // That makes updates about twice as fast as they are with a Node over single words.
 
 import ./cluster { Cluster }
+import ./word { bits_above, bits_below, highest_bit, lowest_bit, with_bit, without_bit }
 
 // Bit i of the summary is set exactly when words[i] isn't 0.
 pub type Block { summary: u64, words: [u64; 64] }
@@ -21,16 +22,14 @@ pub Block is Cluster {
 
   fn insert(edit self, key: Int) {
     (word, bit) = split(key)
-    @words[word] |= u64(1) << bit
-    @summary |= u64(1) << word
+    @words[word] = with_bit(@words[word], bit)
+    @summary = with_bit(@summary, word)
   }
 
   fn remove(edit self, key: Int) {
     (word, bit) = split(key)
-    @words[word] &= ~(u64(1) << bit)
-
-    // Whether the word is now empty is hard to predict, so this avoids a branch.
-    @summary &= ~(u64(Int(@words[word] == 0)) << word)
+    @words[word] = without_bit(@words[word], bit)
+    @summary = without_bit(@summary, word, only_if: @words[word] == 0)
   }
 
   fn successor(self, key: Int) -> Int? {
@@ -60,12 +59,3 @@ fn Block.last_key_in(self, word: Int) -> Int { join(word, highest_bit(@words[wor
 fn split(key: Int) -> (Int, Int) { (key >> 6, key & 63) }
 
 fn join(word: Int, bit: Int) -> Int { word * 64 + bit }
-
-fn lowest_bit(bits: u64) -> Int { bits.trailing_zeros() }
-
-fn highest_bit(bits: u64) -> Int { 63 - bits.leading_zeros() }
-
-// The mask's top bits are meant to fall off the end.
-fn bits_above(bits: u64, position: Int) -> u64 { bits & (~u64(1) <<% position) }
-
-fn bits_below(bits: u64, position: Int) -> u64 { bits & ((u64(1) << position) - 1) }
