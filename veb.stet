@@ -31,12 +31,12 @@ pub type VebMap<V: Owned> {
   // The keys whose slots are filled, in order.
   keys: KeyTree,
 } where slots.size == 1 << width
-  claim @size == @slots.count(slot => slot is not none)
+  tested claim @size == @slots.count(slot => slot is not none)
 
 // Makes an empty map. This takes time and memory in proportion to 2^width.
 pub fn VebMap.new(width: Width) -> VebMap<V> {
-  claim result.width == width and result.size == 0
-  claim every key: Int { result.value_at(key) is none }
+  tested claim result.width == width and result.size == 0
+  tested claim every key: Int { result.value_at(key) is none }
 
   slots = List<V?>.filled_by(1 << width, _ => none)
   VebMap { width, size: 0, slots, keys: KeyTree.empty(width) }
@@ -48,8 +48,8 @@ pub fn VebMap.max_key(self) -> Int { @slots.size - 1 }
 pub fn VebMap.is_empty(self) -> Bool { @size == 0 }
 
 pub fn VebMap.has(self, key: Int) -> Bool fails OutOfRange {
-  claim fails == not @accepts(key)
-  claim if succeeds { result == (@value_at(key) is not none) }
+  tested claim fails == not @accepts(key)
+  tested claim if succeeds { result == (@value_at(key) is not none) }
   claim terminates
   claim never allocates
 
@@ -65,11 +65,11 @@ pub fn VebMap.get(self, key: Int) -> edit V? fails OutOfRange {
 
 // Stores a value, and returns the one that it replaced, if there was one.
 pub fn VebMap.insert(edit self, key: Int, take value: V) -> ignorable V? fails OutOfRange {
-  claim fails == not @accepts(key)
-  claim if fails { identical(self, old self) }
-  claim if succeeds { identical(result, (old self).value_at(key)) }
-  claim if succeeds { identical(@value_at(key), some(old value)) }
-  claim @differs_only_at(key, old self)
+  tested claim fails == not @accepts(key)
+  tested claim if fails { identical(self, old self) }
+  tested claim if succeeds { identical(result, (old self).value_at(key)) }
+  tested claim if succeeds { identical(@value_at(key), some(old value)) }
+  tested claim @differs_only_at(key, old self)
   claim terminates
   claim never allocates
 
@@ -85,11 +85,11 @@ pub fn VebMap.insert(edit self, key: Int, take value: V) -> ignorable V? fails O
 
 // Deletes a key, and returns its value if it had one.
 pub fn VebMap.remove(edit self, key: Int) -> ignorable V? fails OutOfRange {
-  claim fails == not @accepts(key)
-  claim if fails { identical(self, old self) }
-  claim if succeeds { identical(result, (old self).value_at(key)) }
-  claim @value_at(key) is none
-  claim @differs_only_at(key, old self)
+  tested claim fails == not @accepts(key)
+  tested claim if fails { identical(self, old self) }
+  tested claim if succeeds { identical(result, (old self).value_at(key)) }
+  tested claim @value_at(key) is none
+  tested claim @differs_only_at(key, old self)
   claim terminates
   claim never allocates
 
@@ -118,7 +118,7 @@ pub fn VebMap.maximum(self) -> Entry<Int, V>? {
 
 // The nearest entry that's strictly above a key, which needn't be in the map.
 pub fn VebMap.successor(self, key: Int) -> Entry<Int, V>? fails OutOfRange {
-  claim fails == not @accepts(key)
+  tested claim fails == not @accepts(key)
   claim terminates
   claim never allocates
 
@@ -128,7 +128,7 @@ pub fn VebMap.successor(self, key: Int) -> Entry<Int, V>? fails OutOfRange {
 
 // The nearest entry that's strictly below a key, which needn't be in the map.
 pub fn VebMap.predecessor(self, key: Int) -> Entry<Int, V>? fails OutOfRange {
-  claim fails == not @accepts(key)
+  tested claim fails == not @accepts(key)
   claim terminates
   claim never allocates
 

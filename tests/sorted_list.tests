@@ -79,7 +79,7 @@ test "any steps give a sorted list's answers" (steps: List<Step>) {
 
 test "a long run gives a sorted list's answers" {
   set_time_limit(120s)
-  width = each(0, 1, 2, 5, 6, 7, 11, 12, 13, 18, 24, 25)
+  width = each(0, 1, 2, 5, 6, 7, 11, 12, 13, 16, 18, 19, 20, 24, 25)
   var both = Both.new(width), rng = random.new(width), key = 0
   for _ in 0..1500 {
     // The next key differs from a recent or a stored one in some number of low bits.

@@ -1,75 +1,121 @@
-// The whole tree, with as few levels as its key width needs.
+// The top level of the van Emde Boas tree. A key's low 12 bits are its place in a block, and the
+// rest are that block's key in the summary, which is the only part that may have more levels.
+//
+// It differs from a Node in two ways, both for speed. Its blocks lie end to end in one list of
+// words, and its first key stays in its block. So any key's bit is found by a shift and one load.
 
-import ./block { Block }
+import hint
 import ./cluster { Cluster }
-import ./node { Node }
+import ./summary { Summary }
+import ./word { bits_above, bits_below, highest_bit, lowest_bit, with_bit, without_bit }
 
-pub type KeyTree = up_to_12(Block) | up_to_24(Node<Block>) | up_to_48(Node<Node<Block>>)
+const no_minimum = Int.max_value()
+const no_maximum = -1
+
+pub type KeyTree {
+  first: Int,
+  last: Int,
+  // A bit for each key.
+  pub readonly words: List<u64>,
+  // For each block, a bit for each of its 64 words that isn't 0.
+  blocks: List<u64>,
+  // The indexes of the blocks that aren't empty.
+  summary: Summary,
+} where words.size == blocks.size * 64 and blocks.size <= 1 << Summary.max_width
+
+pub inline fn KeyTree.has(self, key: Int) -> Bool { (@words[key >> 6] >> (key & 63)) & 1 == 1 }
 
 pub KeyTree is Cluster {
-  // Two levels of nodes have room for 48 bits, but a node keeps its first and last keys as i32s,
-  // and its minimum when it's empty has to be above them all.
+  // A little more than a map can ask for.
   max_width = 30
 
   fn empty(width: Int) -> KeyTree {
-    if width <= 12 { return :up_to_12(Block.empty(width)) }
-    if width <= 24 { return :up_to_24(Node<Block>.empty(width)) }
-    :up_to_48(Node<Node<Block>>.empty(width))
-  }
-
-  fn is_empty(self) -> Bool {
-    match self {
-      :up_to_12(tree) => tree.is_empty()
-      :up_to_24(tree) => tree.is_empty()
-      :up_to_48(tree) => tree.is_empty()
+    index_width = max(width - 12, 0)
+    block_count = 1 << index_width
+    KeyTree {
+      first: no_minimum,
+      last: no_maximum,
+      words: List.filled(block_count * 64, u64(0)),
+      blocks: List.filled(block_count, u64(0)),
+      summary: Summary.empty(index_width),
     }
   }
 
-  fn minimum(self) -> Int {
-    match self {
-      :up_to_12(tree) => tree.minimum()
-      :up_to_24(tree) => tree.minimum()
-      :up_to_48(tree) => tree.minimum()
+  fn is_empty(self) -> Bool { @last == no_maximum }
+
+  fn minimum(self) -> Int { @first }
+
+  fn maximum(self) -> Int { @last }
+
+  inline fn insert(edit self, key: Int) {
+    (@first, @last) = (min(@first, key), max(@last, key))
+
+    (word, block) = (key >> 6, key >> 12)
+    was_empty = @blocks[block] == 0
+    @words[word] = with_bit(@words[word], key & 63)
+    @blocks[block] = with_bit(@blocks[block], word & 63)
+    @summary.record_insert(block, was_empty)
+  }
+
+  inline fn remove(edit self, key: Int) {
+    (word, block) = (key >> 6, key >> 12)
+    @words[word] = without_bit(@words[word], key & 63)
+    @blocks[block] = without_bit(@blocks[block], word & 63, only_if: @words[word] == 0)
+    @summary.record_remove(block, is_empty: @blocks[block] == 0)
+
+    if @first == @last {
+      (@first, @last) = (no_minimum, no_maximum)
+    } else if key == @first {
+      @first = @first_in_block(@summary.minimum())
+    } else if key == @last {
+      @last = @last_in_block(@summary.maximum())
     }
   }
 
-  fn maximum(self) -> Int {
-    match self {
-      :up_to_12(tree) => tree.maximum()
-      :up_to_24(tree) => tree.maximum()
-      :up_to_48(tree) => tree.maximum()
-    }
+  inline fn successor(self, key: Int) -> Int? {
+    (word, block) = (key >> 6, key >> 12)
+    later_keys = bits_above(@words[word], key & 63)
+    if later_keys != 0 { return word * 64 + lowest_bit(later_keys) }
+
+    later_words = bits_above(@blocks[block], word & 63)
+    if later_words != 0 { return @first_in_word(block * 64 + lowest_bit(later_words)) }
+    @first_after_block(block)
   }
 
-  fn insert(edit self, key: Int) {
-    match edit self {
-      :up_to_12(tree) => tree.insert(key)
-      :up_to_24(tree) => tree.insert(key)
-      :up_to_48(tree) => tree.insert(key)
-    }
-  }
+  inline fn predecessor(self, key: Int) -> Int? {
+    (word, block) = (key >> 6, key >> 12)
+    earlier_keys = bits_below(@words[word], key & 63)
+    if earlier_keys != 0 { return word * 64 + highest_bit(earlier_keys) }
 
-  fn remove(edit self, key: Int) {
-    match edit self {
-      :up_to_12(tree) => tree.remove(key)
-      :up_to_24(tree) => tree.remove(key)
-      :up_to_48(tree) => tree.remove(key)
+    earlier_words = bits_below(@blocks[block], word & 63)
+    if earlier_words != 0 {
+      return @last_in_word(block * 64 + highest_bit(earlier_words))
     }
-  }
 
-  fn successor(self, key: Int) -> Int? {
-    match self {
-      :up_to_12(tree) => tree.successor(key)
-      :up_to_24(tree) => tree.successor(key)
-      :up_to_48(tree) => tree.successor(key)
-    }
-  }
-
-  fn predecessor(self, key: Int) -> Int? {
-    match self {
-      :up_to_12(tree) => tree.predecessor(key)
-      :up_to_24(tree) => tree.predecessor(key)
-      :up_to_48(tree) => tree.predecessor(key)
-    }
+    @last_before_block(block)
   }
 }
+
+// Few searches get this far, so these two are kept out of the callers' loops.
+fn KeyTree.first_after_block(self, block: Int) -> Int? {
+  hint.no_inline()
+  @first_in_block(try @summary.successor(block))
+}
+
+fn KeyTree.last_before_block(self, block: Int) -> Int? {
+  hint.no_inline()
+  @last_in_block(try @summary.predecessor(block))
+}
+
+// In each of these the index is checked first, which shows that the product can't overflow.
+inline fn KeyTree.first_in_block(self, block: Int) -> Int {
+  @first_in_word(lowest_bit(@blocks[block]) + block * 64)
+}
+
+inline fn KeyTree.last_in_block(self, block: Int) -> Int {
+  @last_in_word(highest_bit(@blocks[block]) + block * 64)
+}
+
+inline fn KeyTree.first_in_word(self, word: Int) -> Int { lowest_bit(@words[word]) + word * 64 }
+
+inline fn KeyTree.last_in_word(self, word: Int) -> Int { highest_bit(@words[word]) + word * 64 }

@@ -8,5 +8,5 @@ test "the tree agrees with a sorted list at every width" {
 
 test "the tree agrees with a sorted list on each side of a new level" (seed: Int) {
   set_time_limit(120s)
-  model.expect_random_run_matches<KeyTree>(each(12, 13, 24, 25), seed)
+  model.expect_random_run_matches<KeyTree>(each(12, 13, 18, 19, 24, 25), seed)
 }

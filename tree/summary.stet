@@ -1,0 +1,91 @@
+// Says which of the tree's blocks are in use, with as few levels as their number needs.
+
+import hint
+import ./block { Block }
+import ./cluster { Cluster }
+import ./node { Node }
+import ./word { Word }
+
+pub type Summary = up_to_6(Word) | up_to_12(Block) | up_to_24(Node<Block>)
+
+// These two are called whenever a block gains or loses a key. One word is quicker to write every
+// time than to branch around. The larger summaries are changed out of line, and only if they must.
+pub inline fn Summary.record_insert(edit self, block: Int, was_empty: Bool) {
+  if edit self is :up_to_6(word) { word.insert(block) } else if was_empty { @insert(block) }
+}
+
+pub inline fn Summary.record_remove(edit self, block: Int, is_empty: Bool) {
+  if edit self is :up_to_6(word) {
+    word.remove_if(block, is_empty)
+  } else if is_empty {
+    @remove(block)
+  }
+}
+
+pub Summary is Cluster {
+  max_width = 24
+
+  fn empty(width: Int) -> Summary {
+    if width <= 6 { return :up_to_6(Word.empty(width)) }
+    if width <= 12 { return :up_to_12(Block.empty(width)) }
+    :up_to_24(Node<Block>.empty(width))
+  }
+
+  fn is_empty(self) -> Bool {
+    match self {
+      :up_to_6(set) => set.is_empty()
+      :up_to_12(set) => set.is_empty()
+      :up_to_24(set) => set.is_empty()
+    }
+  }
+
+  inline fn minimum(self) -> Int {
+    match self {
+      :up_to_6(set) => set.minimum()
+      :up_to_12(set) => set.minimum()
+      :up_to_24(set) => set.minimum()
+    }
+  }
+
+  inline fn maximum(self) -> Int {
+    match self {
+      :up_to_6(set) => set.maximum()
+      :up_to_12(set) => set.maximum()
+      :up_to_24(set) => set.maximum()
+    }
+  }
+
+  fn insert(edit self, key: Int) {
+    hint.no_inline()
+    match edit self {
+      :up_to_6(set) => set.insert(key)
+      :up_to_12(set) => set.insert(key)
+      :up_to_24(set) => set.insert(key)
+    }
+  }
+
+  fn remove(edit self, key: Int) {
+    hint.no_inline()
+    match edit self {
+      :up_to_6(set) => set.remove(key)
+      :up_to_12(set) => set.remove(key)
+      :up_to_24(set) => set.remove(key)
+    }
+  }
+
+  fn successor(self, key: Int) -> Int? {
+    match self {
+      :up_to_6(set) => set.successor(key)
+      :up_to_12(set) => set.successor(key)
+      :up_to_24(set) => set.successor(key)
+    }
+  }
+
+  fn predecessor(self, key: Int) -> Int? {
+    match self {
+      :up_to_6(set) => set.predecessor(key)
+      :up_to_12(set) => set.predecessor(key)
+      :up_to_24(set) => set.predecessor(key)
+    }
+  }
+}
