@@ -20,35 +20,36 @@ pub fn KeyedMap.size(self) -> Size { @entries.size }
 
 pub fn KeyedMap.is_empty(self) -> Bool { @entries.is_empty() }
 
-pub fn KeyedMap.has(self, key: K) -> Bool fails OutOfRange { @entries.has(@to_int(key)) }
+pub inline fn KeyedMap.has(self, key: K) -> Bool fails OutOfRange { @entries.has(@to_int(key)) }
 
 pub fn KeyedMap.get(self, key: K) -> edit V? fails OutOfRange {
   edit stored = try @entries.get(@to_int(key))
   stored.value
 }
 
-pub fn KeyedMap.insert(edit self, take key: K, take value: V) -> ignorable V? fails OutOfRange {
+pub inline fn KeyedMap.insert(edit self, take key: K, take value: V) -> ignorable V?
+    fails OutOfRange {
   number = @to_int(key)
   replaced = try @entries.insert(number, Stored { key, value })
   replaced.value
 }
 
-pub fn KeyedMap.remove(edit self, key: K) -> ignorable V? fails OutOfRange {
+pub inline fn KeyedMap.remove(edit self, key: K) -> ignorable V? fails OutOfRange {
   removed = try @entries.remove(@to_int(key))
   removed.value
 }
 
-pub fn KeyedMap.minimum(self) -> Entry<K, V>? { with_own_key(try @entries.minimum()) }
+pub inline fn KeyedMap.minimum(self) -> Entry<K, V>? { with_own_key(try @entries.minimum()) }
 
-pub fn KeyedMap.maximum(self) -> Entry<K, V>? { with_own_key(try @entries.maximum()) }
+pub inline fn KeyedMap.maximum(self) -> Entry<K, V>? { with_own_key(try @entries.maximum()) }
 
-pub fn KeyedMap.successor(self, key: K) -> Entry<K, V>? fails OutOfRange {
+pub inline fn KeyedMap.successor(self, key: K) -> Entry<K, V>? fails OutOfRange {
   from self
 
   with_own_key(try @entries.successor(@to_int(key)))
 }
 
-pub fn KeyedMap.predecessor(self, key: K) -> Entry<K, V>? fails OutOfRange {
+pub inline fn KeyedMap.predecessor(self, key: K) -> Entry<K, V>? fails OutOfRange {
   from self
 
   with_own_key(try @entries.predecessor(@to_int(key)))

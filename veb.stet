@@ -26,12 +26,13 @@ pub data Entry<K, V> { key: K, value: read V }
 pub type VebMap<V: Owned> {
   pub readonly width: Width,
   pub readonly size: Size,
-  // There's a slot for every key, so a lookup doesn't need the tree.
+  // There's a slot for every key, so reaching a value takes only one trip to memory.
   slots: List<V?>,
   // The keys whose slots are filled, in order.
   keys: KeyTree,
-} where slots.size == 1 << width
+} where slots.size == 1 << width and slots.size <= keys.words.size * 64
   tested claim @size == @slots.count(slot => slot is not none)
+  tested claim every key in 0..@slots.size { @keys.has(key) == (@slots[key] is not none) }
 
 // Makes an empty map. This takes time and memory in proportion to 2^width.
 pub fn VebMap.new(width: Width) -> VebMap<V> {
@@ -47,24 +48,26 @@ pub fn VebMap.max_key(self) -> Int { @slots.size - 1 }
 
 pub fn VebMap.is_empty(self) -> Bool { @size == 0 }
 
-pub fn VebMap.has(self, key: Int) -> Bool fails OutOfRange {
+pub inline fn VebMap.has(self, key: Int) -> Bool fails OutOfRange {
   tested claim fails == not @accepts(key)
   tested claim if succeeds { result == (@value_at(key) is not none) }
   claim terminates
   claim never allocates
 
-  @get(key) is not none
+  @check_range(key)
+  @keys.has(key)
 }
 
 // Returns the value itself and not a copy, so `if edit map.get(key) is some(value)` can change it
 // in place.
 pub fn VebMap.get(self, key: Int) -> edit V? fails OutOfRange {
   @check_range(key)
+  if not @is_filled(key) { return none }
   try @slots[key]
 }
 
 // Stores a value, and returns the one that it replaced, if there was one.
-pub fn VebMap.insert(edit self, key: Int, take value: V) -> ignorable V? fails OutOfRange {
+pub inline fn VebMap.insert(edit self, key: Int, take value: V) -> ignorable V? fails OutOfRange {
   tested claim fails == not @accepts(key)
   tested claim if fails { identical(self, old self) }
   tested claim if succeeds { identical(result, (old self).value_at(key)) }
@@ -74,17 +77,16 @@ pub fn VebMap.insert(edit self, key: Int, take value: V) -> ignorable V? fails O
   claim never allocates
 
   @check_range(key)
-  replaced = replace(edit @slots[key], some(value))
-  if replaced is none {
-    @keys.insert(key)
-    @size += 1
-  }
+  if @is_filled(key) { return replace(edit @slots[key], some(value)) }
 
-  replaced
+  @slots[key] = some(value)
+  @keys.insert(key)
+  @size += 1
+  none
 }
 
 // Deletes a key, and returns its value if it had one.
-pub fn VebMap.remove(edit self, key: Int) -> ignorable V? fails OutOfRange {
+pub inline fn VebMap.remove(edit self, key: Int) -> ignorable V? fails OutOfRange {
   tested claim fails == not @accepts(key)
   tested claim if fails { identical(self, old self) }
   tested claim if succeeds { identical(result, (old self).value_at(key)) }
@@ -94,14 +96,15 @@ pub fn VebMap.remove(edit self, key: Int) -> ignorable V? fails OutOfRange {
   claim never allocates
 
   @check_range(key)
-  removed = try @slots[key].take()
-  @keys.remove(key)
+  if not @is_filled(key) { return none }
+
   @size -= 1
-  removed
+  @keys.remove(key)
+  @slots[key].take()
 }
 
 // The entry with the smallest key.
-pub fn VebMap.minimum(self) -> Entry<Int, V>? {
+pub inline fn VebMap.minimum(self) -> Entry<Int, V>? {
   claim terminates
   claim never allocates
 
@@ -109,40 +112,52 @@ pub fn VebMap.minimum(self) -> Entry<Int, V>? {
 }
 
 // The entry with the largest key.
-pub fn VebMap.maximum(self) -> Entry<Int, V>? {
+pub inline fn VebMap.maximum(self) -> Entry<Int, V>? {
   claim terminates
   claim never allocates
 
   if @is_empty() { none } else { @entry_at(@keys.maximum()) }
 }
 
+// A neighbor is often close, so a search starts to load the slots this far away while it runs.
+const prefetch_distance = 3
+
 // The nearest entry that's strictly above a key, which needn't be in the map.
-pub fn VebMap.successor(self, key: Int) -> Entry<Int, V>? fails OutOfRange {
+pub inline fn VebMap.successor(self, key: Int) -> Entry<Int, V>? fails OutOfRange {
   tested claim fails == not @accepts(key)
   claim terminates
   claim never allocates
 
   @check_range(key)
+  @slots.prefetch(key + prefetch_distance)
   @entry_at(try @keys.successor(key))
 }
 
 // The nearest entry that's strictly below a key, which needn't be in the map.
-pub fn VebMap.predecessor(self, key: Int) -> Entry<Int, V>? fails OutOfRange {
+pub inline fn VebMap.predecessor(self, key: Int) -> Entry<Int, V>? fails OutOfRange {
   tested claim fails == not @accepts(key)
   claim terminates
   claim never allocates
 
   @check_range(key)
+  @slots.prefetch(key - prefetch_distance)
   @entry_at(try @keys.predecessor(key))
 }
 
-fn VebMap.entry_at(self, key: Int) -> Entry<Int, V> {
+// The tree's bits are far smaller than the slots, and so likelier to be in the cache. Branching on
+// them lets the processor carry on while the slot is still being loaded.
+inline fn VebMap.is_filled(self, key: Int) -> Bool {
+  @slots.prefetch(key)
+  @keys.has(key)
+}
+
+inline fn VebMap.entry_at(self, key: Int) -> Entry<Int, V> {
   value = @slots[key] else panic("every key in the tree has a value")
   Entry { key, value }
 }
 
-fn VebMap.check_range(self, key: Int) fails OutOfRange {
-  if key < 0 or key > @max_key() { fail OutOfRange { key, max_key: @max_key() } }
+inline fn VebMap.check_range(self, key: Int) fails OutOfRange {
+  if not (0 <= key < @slots.size) { fail OutOfRange { key, max_key: @max_key() } }
 }
 
 // The claims above are written in terms of these definitions, which are never compiled.
