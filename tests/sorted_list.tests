@@ -97,3 +97,25 @@ test "a long run gives a sorted list's answers" {
     both.expect_same_answers(stored)
   }
 }
+
+// This is what a scheduler or an order book does, and the runs above seldom remove an end.
+test "a map that's drained from its ends as it fills gives a sorted list's answers" {
+  set_time_limit(120s)
+  width = each(12, 16, 20, 24, 25)
+  var both = Both.new(width), rng = random.new(width)
+  for step in 0..2000 {
+    // Keys are dense near the middle of the range, and sparse far from it.
+    key = (1 << (width - 1)) + ((rng.below(1 << width) - (1 << (width - 1))) >> rng.below(width))
+
+    // The map grows for 500 steps, and then shrinks until it's often empty.
+    insert_chance = if step % 1000 < 500 { 0.7 } else { 0.2 }
+    if rng.chance(insert_chance) {
+      both.insert(key, u8(step % 256))
+    } else {
+      end = if rng.chance(0.5) { both.pairs.first()?.0 } else { both.pairs.last()?.0 }
+      both.remove(end else key)
+    }
+
+    both.expect_same_answers(key)
+  }
+}
