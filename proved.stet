@@ -4,8 +4,8 @@ import ./veb { VebMap }
 
 // `get` returns a place, so it can't have claims of its own.
 pub fn look_up(map: VebMap<Text>, key: Int) -> Text? {
-  tested claim fails == not map.accepts(key)
-  tested claim if succeeds { result == map.value_at(key) }
+  claim fails == not map.accepts(key)
+  claim if succeeds { result == map.value_at(key) }
 
   map.get(key)
 }
@@ -13,9 +13,9 @@ pub fn look_up(map: VebMap<Text>, key: Int) -> Text? {
 // Inserting a new key and then removing it gives the value back, and restores the earlier contents.
 pub fn insert_then_remove(edit map: VebMap<Text>, key: Int, value: Str) -> Text? {
   proved require map.accepts(key) and map.value_at(key) is none
-  tested claim succeeds and result == value
-  tested claim map.size == old map.size
-  tested claim every other: Int { map.value_at(other) == (old map).value_at(other) }
+  claim succeeds and result == value
+  claim map.size == old map.size
+  claim every other: Int { map.value_at(other) == (old map).value_at(other) }
 
   map.insert(key, value)
   map.remove(key)

@@ -31,13 +31,13 @@ pub type VebMap<V: Owned> {
   // The keys whose slots are filled, in order.
   keys: KeyTree,
 } where slots.size == 1 << width and slots.size <= keys.words.size * 64
-  tested claim @size == @slots.count(slot => slot is not none)
-  tested claim every key in 0..@slots.size { @keys.has(key) == (@slots[key] is not none) }
+  claim @size == @slots.count(slot => slot is not none)
+  claim every key in 0..@slots.size { @keys.has(key) == (@slots[key] is not none) }
 
 // Makes an empty map. This takes time and memory in proportion to 2^width.
 pub fn VebMap.new(width: Width) -> VebMap<V> {
-  tested claim result.width == width and result.size == 0
-  tested claim every key: Int { result.value_at(key) is none }
+  claim result.width == width and result.size == 0
+  claim every key: Int { result.value_at(key) is none }
 
   slots = List<V?>.filled_by(1 << width, _ => none)
   VebMap { width, size: 0, slots, keys: KeyTree.empty(width) }
@@ -49,8 +49,8 @@ pub fn VebMap.max_key(self) -> Int { @slots.size - 1 }
 pub fn VebMap.is_empty(self) -> Bool { @size == 0 }
 
 pub inline fn VebMap.has(self, key: Int) -> Bool fails OutOfRange {
-  tested claim fails == not @accepts(key)
-  tested claim if succeeds { result == (@value_at(key) is not none) }
+  claim fails == not @accepts(key)
+  claim if succeeds { result == (@value_at(key) is not none) }
   claim terminates
   claim never allocates
 
@@ -68,11 +68,11 @@ pub fn VebMap.get(self, key: Int) -> edit V? fails OutOfRange {
 
 // Stores a value, and returns the one that it replaced, if there was one.
 pub inline fn VebMap.insert(edit self, key: Int, take value: V) -> ignorable V? fails OutOfRange {
-  tested claim fails == not @accepts(key)
-  tested claim if fails { identical(self, old self) }
-  tested claim if succeeds { identical(result, (old self).value_at(key)) }
-  tested claim if succeeds { identical(@value_at(key), some(old value)) }
-  tested claim @differs_only_at(key, old self)
+  claim fails == not @accepts(key)
+  claim if fails { identical(self, old self) }
+  claim if succeeds { identical(result, (old self).value_at(key)) }
+  claim if succeeds { identical(@value_at(key), some(old value)) }
+  claim @differs_only_at(key, old self)
   claim terminates
   claim never allocates
 
@@ -87,11 +87,11 @@ pub inline fn VebMap.insert(edit self, key: Int, take value: V) -> ignorable V? 
 
 // Deletes a key, and returns its value if it had one.
 pub inline fn VebMap.remove(edit self, key: Int) -> ignorable V? fails OutOfRange {
-  tested claim fails == not @accepts(key)
-  tested claim if fails { identical(self, old self) }
-  tested claim if succeeds { identical(result, (old self).value_at(key)) }
-  tested claim @value_at(key) is none
-  tested claim @differs_only_at(key, old self)
+  claim fails == not @accepts(key)
+  claim if fails { identical(self, old self) }
+  claim if succeeds { identical(result, (old self).value_at(key)) }
+  claim @value_at(key) is none
+  claim @differs_only_at(key, old self)
   claim terminates
   claim never allocates
 
@@ -124,7 +124,7 @@ const prefetch_distance = 3
 
 // The nearest entry that's strictly above a key, which needn't be in the map.
 pub inline fn VebMap.successor(self, key: Int) -> Entry<Int, V>? fails OutOfRange {
-  tested claim fails == not @accepts(key)
+  claim fails == not @accepts(key)
   claim terminates
   claim never allocates
 
@@ -135,7 +135,7 @@ pub inline fn VebMap.successor(self, key: Int) -> Entry<Int, V>? fails OutOfRang
 
 // The nearest entry that's strictly below a key, which needn't be in the map.
 pub inline fn VebMap.predecessor(self, key: Int) -> Entry<Int, V>? fails OutOfRange {
-  tested claim fails == not @accepts(key)
+  claim fails == not @accepts(key)
   claim terminates
   claim never allocates
 
