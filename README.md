@@ -57,22 +57,30 @@ fn main() {
 demo/main.stet has a packet scheduler and an order book.
 
 ## Memory and speed
-The smallest clusters hold 4,096 keys in 64 words, with one more word to say which are in use. Each
-level above them doubles the width, so keys of up to 12 bits need no more levels, up to 24 need one,
-and up to 28 need two. Values are kept in a table with a slot for every possible key, so **an empty
-map takes as much memory as a full one**. Choose the narrowest width that fits.
+Keys are kept in blocks of 4,096, as 64 words and one more to say which of those are in use. A
+summary says which blocks are in use. It's one word for keys of up to 18 bits, one block for up to
+24, and another van Emde Boas level above that. Values are kept in a table with a slot for every
+possible key, so **an empty map takes as much memory as a full one**. Choose the narrowest width
+that fits.
 
-These are rough times for Int values and random keys, from bench/main.stet:
+These are rough times for Int values and random keys, from bench/main.stet. In a wide map most of
+the time is cache misses.
 
 | Width | Memory | Time to make | Entries | A call | The same on a SortedMap |
 |-|-|-|-|-|-|
-| 12 | 37 KiB | 0.04 ms | 1,000 | 5 ns | 45 to 80 ns |
-| 16 | 585 KiB | 0.4 ms | 20,000 | 5 to 50 ns | 100 to 140 ns |
-| 24 | 146 MiB | 0.2 s | 2,000,000 | 50 to 110 ns | 1,200 ns |
-| 28 | 2.3 GiB | 3 s | 2,000,000 | 130 to 250 ns | 1,200 ns |
+| 12 | 37 KiB | 0.04 ms | 1,000 | 4 to 6 ns | 50 to 80 ns |
+| 16 | 584 KiB | 0.3 ms | 20,000 | 3 to 6 ns | 100 to 140 ns |
+| 24 | 146 MiB | 30 ms | 2,000,000 | 20 to 25 ns | 500 to 600 ns |
+| 28 | 2.3 GiB | 0.5 s | 2,000,000 | 25 to 50 ns | 500 to 600 ns |
 
-In a wide map most of that time is cache misses, so a SortedMap can be faster for a few thousand
-keys that are scattered over 24 bits or more.
+bench/loads has three whole callers. Their figures include their own work, and making their maps.
+To time one, run `stet build bench/loads/main.stet -o tmp/loads && tmp/loads NAME`.
+
+| Name | What it does | Time | Memory |
+|-|-|-|-|
+| `scheduler` | Passes 50 million packets through queues at about 5,000 16-bit priorities | 2.2 s | 6 MiB |
+| `order_book` | Takes 50 million events on two 20-bit maps of about 10,000 price levels | 2.8 s | 51 MiB |
+| `scattered` | Fills a 24-bit map with 2 million Ints, makes 50 million mixed calls, walks it and empties it | 2.7 s | 146 MiB |
 
 ## What's proved
 These are proved of `VebMap`, for the types of value that the package itself uses, such as Int, and
@@ -90,7 +98,9 @@ for calls that don't panic.
   tree, and in random runs at every width. A script also fills the widest map with all of its keys.
   That the key which they find has a value is checked on every call.
 - **That the steps are bounded by the logarithm of the width.** No operation has a loop. A test counts
-  the calls between levels, as trees of one to four levels fill and empty, and allows at most six for
-  each level.
-- **That no call panics.** The tree's indexes are checked at run time.
+  the calls between the levels that a summary is built from, as trees of one to four of them fill and
+  empty, and allows at most six for each. It doesn't count the top level, which calls its summary at
+  most twice.
+- **That no call panics.** The tree's indexes are checked at run time. The map's calls are inlined,
+  so `stet prove` may list some of those checks in your program too.
 - **`KeyedMap`, and changes made in place through `get`.**
