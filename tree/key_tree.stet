@@ -4,7 +4,6 @@
 // It differs from a Node in two ways, both for speed. Its blocks lie end to end in one list of
 // words, and its first key stays in its block. So any key's bit is found by a shift and one load.
 
-import hint
 import ./cluster { Cluster }
 import ./summary { Summary }
 import ./word { bits_above, bits_below, highest_bit, lowest_bit, with_bit, without_bit }
@@ -96,14 +95,12 @@ pub KeyTree is Cluster {
   }
 }
 
-// Few searches get this far, so these two are kept out of the callers' loops.
+// Few searches get this far, so these two aren't forced into the callers' loops.
 fn KeyTree.first_after_block(self, block: Int) -> Int? {
-  hint.no_inline()
   @first_in_block(try @summary.successor(block))
 }
 
 fn KeyTree.last_before_block(self, block: Int) -> Int? {
-  hint.no_inline()
   @last_in_block(try @summary.predecessor(block))
 }
 

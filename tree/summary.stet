@@ -1,6 +1,5 @@
 // Says which of the tree's blocks are in use, with as few levels as their number needs.
 
-import hint
 import ./block { Block }
 import ./cluster { Cluster }
 import ./node { Node }
@@ -9,7 +8,7 @@ import ./word { Word }
 pub type Summary = up_to_6(Word) | up_to_12(Block) | up_to_24(Node<Block>)
 
 // These two are called whenever a block gains or loses a key. One word is quicker to write every
-// time than to branch around. The larger summaries are changed out of line, and only if they must.
+// time than to branch around. The larger summaries are only changed if they have to be.
 pub inline fn Summary.record_insert(edit self, block: Int, was_empty: Bool) {
   if edit self is :up_to_6(word) { word.insert(block) } else if was_empty { @insert(block) }
 }
@@ -56,7 +55,6 @@ pub Summary is Cluster {
   }
 
   fn insert(edit self, key: Int) {
-    hint.no_inline()
     match edit self {
       :up_to_6(set) => set.insert(key)
       :up_to_12(set) => set.insert(key)
@@ -65,7 +63,6 @@ pub Summary is Cluster {
   }
 
   fn remove(edit self, key: Int) {
-    hint.no_inline()
     match edit self {
       :up_to_6(set) => set.remove(key)
       :up_to_12(set) => set.remove(key)
