@@ -3,9 +3,11 @@
 import ./veb { VebMap }
 
 // `get` returns a place, so it can't have claims of its own.
-pub fn look_up(map: VebMap<Text>, key: Int) -> Text? {
+pub fn look_up(map: VebMap<Text>, key: Int) -> read Text? {
   claim fails == not map.accepts(key)
   claim if succeeds { result == map.value_at(key) }
+  claim terminates
+  claim never allocates
 
   map.get(key)
 }
