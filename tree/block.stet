@@ -6,11 +6,17 @@
 import ./cluster { Cluster }
 import ./word { bits_above, bits_below, highest_bit, lowest_bit, with_bit, without_bit }
 
-// Bit i of the summary is set exactly when words[i] isn't 0.
 pub type Block { summary: u64, words: [u64; 64] }
 
 pub Block is Cluster {
   max_width = 12
+
+  spec fn holds(self, key: Int) -> Bool { 0 <= key < 4096 and has_bit(@words[key / 64], key % 64) }
+  spec fn capacity(self) -> Int { 4096 }
+
+  spec fn is_valid(self) -> Bool {
+    every word in 0..64 { has_bit(@summary, word) == (@words[word] != 0) }
+  }
 
   fn empty(_width: Int) -> Block { Block { summary: 0, words: [0; 64] } }
 
@@ -51,9 +57,17 @@ pub Block is Cluster {
   }
 }
 
-fn Block.first_key_in(self, word: Int) -> Int { join(word, lowest_bit(@words[word])) }
+fn Block.first_key_in(self, word: Int) -> Int {
+  proved require 0 <= word < 64 and @words[word] != 0
 
-fn Block.last_key_in(self, word: Int) -> Int { join(word, highest_bit(@words[word])) }
+  join(word, lowest_bit(@words[word]))
+}
+
+fn Block.last_key_in(self, word: Int) -> Int {
+  proved require 0 <= word < 64 and @words[word] != 0
+
+  join(word, highest_bit(@words[word]))
+}
 
 // A key's word, and its bit in that word.
 fn split(key: Int) -> (Int, Int) { (key >> 6, key & 63) }

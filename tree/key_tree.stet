@@ -28,6 +28,13 @@ pub KeyTree is Cluster {
   // A little more than a map can ask for.
   max_width = 30
 
+  spec fn holds(self, key: Int) -> Bool {
+    0 <= key < @words.size * 64 and has_bit(@words[key / 64], key % 64)
+  }
+
+  spec fn capacity(self) -> Int { @words.size * 64 }
+  spec fn is_valid(self) -> Bool { true }
+
   fn empty(width: Int) -> KeyTree {
     index_width = max(width - 12, 0)
     block_count = 1 << index_width

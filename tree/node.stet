@@ -24,6 +24,13 @@ pub type Node<C: Cluster> {
 pub Node<C> is Cluster {
   max_width = 2 * C.max_width
 
+  spec fn holds(self, key: Int) -> Bool {
+    @last != no_maximum and key == @first or @is_in_cluster(key)
+  }
+
+  spec fn capacity(self) -> Int { @clusters.size * (1 << C.max_width) }
+  spec fn is_valid(self) -> Bool { @has_valid_parts() and @has_valid_ends() }
+
   fn empty(width: Int) -> Node<C> {
     index_width = max(width - C.max_width, 0)
     Node {
@@ -110,3 +117,31 @@ fn split<C: Cluster>(key: Int) -> (Int, Int) {
 }
 
 fn join<C: Cluster>(index: Int, low: Int) -> Int { (index << C.max_width) | low }
+
+spec fn Node.is_in_cluster(self, key: Int) -> Bool {
+  size = 1 << C.max_width
+  0 <= key < @clusters.size * size and @clusters[key / size].holds(key % size)
+}
+
+spec fn Node.has_valid_parts(self) -> Bool {
+  @summary.is_valid()
+    and @clusters.size <= @summary.capacity() <= 1 << C.max_width
+    and (every cluster in @clusters {
+      cluster.is_valid() and cluster.capacity() == 1 << C.max_width
+    })
+    and every index: Int {
+      @summary.holds(index) == (0 <= index < @clusters.size and @clusters[index].has_keys())
+    }
+}
+
+spec fn Node.has_valid_ends(self) -> Bool {
+  (every key: Int {
+    if @is_in_cluster(key) { @first < key <= @last }
+  })
+    and if @last == no_maximum {
+      @first == no_minimum
+    } else {
+      0 <= @first <= @last < @clusters.size * (1 << C.max_width)
+        and (@first == @last or @is_in_cluster(@last))
+    }
+}

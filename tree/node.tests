@@ -8,6 +8,10 @@ type Pair { has_zero: Bool, has_one: Bool }
 Pair is Cluster {
   max_width = 1
 
+  spec fn holds(self, key: Int) -> Bool { key == 0 and @has_zero or key == 1 and @has_one }
+  spec fn capacity(self) -> Int { 2 }
+  spec fn is_valid(self) -> Bool { true }
+
   fn empty(_width: Int) -> Pair { Pair { has_zero: false, has_one: false } }
   fn is_empty(self) -> Bool { not @has_zero and not @has_one }
 
@@ -88,6 +92,10 @@ type Metered<C: Cluster> { inner: C }
 
 Metered<C> is Cluster {
   max_width = C.max_width
+
+  spec fn holds(self, key: Int) -> Bool { @inner.holds(key) }
+  spec fn capacity(self) -> Int { @inner.capacity() }
+  spec fn is_valid(self) -> Bool { @inner.is_valid() }
 
   fn empty(width: Int) -> Metered<C> { Metered { inner: C.empty(width) } }
 

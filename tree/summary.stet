@@ -24,6 +24,30 @@ pub inline fn Summary.record_remove(edit self, block: Int, is_empty: Bool) {
 pub Summary is Cluster {
   max_width = 24
 
+  spec fn holds(self, key: Int) -> Bool {
+    match self {
+      :up_to_6(set) => set.holds(key)
+      :up_to_12(set) => set.holds(key)
+      :up_to_24(set) => set.holds(key)
+    }
+  }
+
+  spec fn capacity(self) -> Int {
+    match self {
+      :up_to_6(set) => set.capacity()
+      :up_to_12(set) => set.capacity()
+      :up_to_24(set) => set.capacity()
+    }
+  }
+
+  spec fn is_valid(self) -> Bool {
+    match self {
+      :up_to_6(set) => set.is_valid()
+      :up_to_12(set) => set.is_valid()
+      :up_to_24(set) => set.is_valid()
+    }
+  }
+
   fn empty(width: Int) -> Summary {
     if width <= 6 { return :up_to_6(Word.empty(width)) }
     if width <= 12 { return :up_to_12(Block.empty(width)) }

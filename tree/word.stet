@@ -7,6 +7,10 @@ pub type Word { bits: u64 }
 pub Word is Cluster {
   max_width = 6
 
+  spec fn holds(self, key: Int) -> Bool { has_bit(@bits, key) }
+  spec fn capacity(self) -> Int { 64 }
+  spec fn is_valid(self) -> Bool { true }
+
   fn empty(_width: Int) -> Word { Word { bits: 0 } }
 
   fn is_empty(self) -> Bool { @bits == 0 }
@@ -32,23 +36,61 @@ pub Word is Cluster {
 }
 
 pub fn Word.remove_if(edit self, key: Int, condition: Bool) {
+  proved require 0 <= key < 64
+
   @bits = without_bit(@bits, key, only_if: condition)
 }
 
-pub fn with_bit(bits: u64, position: Int) -> u64 { bits | (u64(1) << position) }
+pub fn with_bit(bits: u64, position: Int) -> u64 {
+  proved require 0 <= position < 64
+  claim result != 0
+  claim every i: Int { has_bit(result, i) == (has_bit(bits, i) or i == position) }
+
+  bits | (u64(1) << position)
+}
 
 // This takes no branch, so it suits a condition that's hard to predict.
 pub fn without_bit(bits: u64, position: Int, only_if: Bool = true) -> u64 {
+  proved require 0 <= position < 64
+  claim every i: Int {
+    has_bit(result, i) == (has_bit(bits, i) and not (only_if and i == position))
+  }
+
   bits & ~(u64(Int(only_if)) << position)
 }
 
-// These two are only for a word that isn't 0.
-pub fn lowest_bit(bits: u64) -> Int { bits.trailing_zeros() }
+pub fn lowest_bit(bits: u64) -> Int {
+  proved require bits != 0
+  claim has_bit(bits, result)
+  claim every i: Int {
+    if has_bit(bits, i) { result <= i }
+  }
 
-// Here `^` does the same as `-`, and on x86-64 it cancels the one that `leading_zeros` ends with.
-pub fn highest_bit(bits: u64) -> Int { 63 ^ bits.leading_zeros() }
+  bits.trailing_zeros()
+}
 
-// The mask's top bits are meant to fall off the end.
-pub fn bits_above(bits: u64, position: Int) -> u64 { bits & (~u64(1) <<% position) }
+pub fn highest_bit(bits: u64) -> Int {
+  proved require bits != 0
+  claim has_bit(bits, result)
+  claim every i: Int {
+    if has_bit(bits, i) { i <= result }
+  }
 
-pub fn bits_below(bits: u64, position: Int) -> u64 { bits & ((u64(1) << position) - 1) }
+  // Here `^` does the same as `-`, and on x86-64 it cancels the one that `leading_zeros` ends with.
+  63 ^ bits.leading_zeros()
+}
+
+pub fn bits_above(bits: u64, position: Int) -> u64 {
+  proved require 0 <= position < 64
+  claim every i: Int { has_bit(result, i) == (has_bit(bits, i) and i > position) }
+
+  // The mask's top bits are meant to fall off the end.
+  bits & (~u64(1) <<% position)
+}
+
+pub fn bits_below(bits: u64, position: Int) -> u64 {
+  proved require 0 <= position < 64
+  claim every i: Int { has_bit(result, i) == (has_bit(bits, i) and i < position) }
+
+  bits & ((u64(1) << position) - 1)
+}
