@@ -3,10 +3,15 @@
 //
 // Each kind of cluster proves the claims here, relying on the same claims of the level below.
 
+// A Node keeps its first and last keys in i32s, so no cluster's keys are wider than this.
+pub const max_key_width = 30
+
+pub type KeyWidth = Int where 0 <= it <= max_key_width
+
 // A set of the keys in 0..2^width, where the width is given to `empty`.
 pub trait Cluster: Owned + Copy {
   // The widest keys that this kind of cluster can hold, in bits.
-  const max_width: Int
+  const max_width: KeyWidth
 
   // Whether a key is in the set.
   spec holds(self, key: Int) -> Bool

@@ -4,7 +4,7 @@
 // into just one of a cluster and the summary, and asks the other for something that takes constant
 // time. So the steps grow with the number of levels, which is the logarithm of the width.
 
-import ./cluster { Cluster }
+import ./cluster { Cluster, KeyWidth, max_key_width }
 
 // An empty node's maximum is below every key and its minimum is above them all, so a search needs
 // no separate test for it.
@@ -22,13 +22,13 @@ pub type Node<C: Cluster> {
 }
 
 pub Node<C> is Cluster {
-  max_width = 2 * C.max_width
+  max_width = min(2 * C.max_width, max_key_width)
 
   spec fn holds(self, key: Int) -> Bool {
     @last != no_maximum and key == @first or @is_in_cluster(key)
   }
 
-  spec fn capacity(self) -> Int { @clusters.size * (1 << C.max_width) }
+  spec fn capacity(self) -> Int { key_at(C.max_width, @clusters.size, 0) }
   spec fn is_valid(self) -> Bool { @has_valid_parts() and @has_valid_ends() }
 
   fn empty(width: Int) -> Node<C> {
@@ -61,6 +61,10 @@ pub Node<C> is Cluster {
     edit cluster = @clusters[index]
     if cluster.is_empty() { @summary.insert(index) }
     cluster.insert(low)
+    prove every other: Int {
+      @is_in_cluster(other)
+        == ((old self).is_in_cluster(other) or other == max(key, Int(old @first)))
+    }
   }
 
   fn remove(edit self, key: Int) {
@@ -76,10 +80,18 @@ pub Node<C> is Cluster {
       @first = i32(leaving)
     }
 
+    prove every other: Int {
+      if (old self).is_in_cluster(other) and other != leaving { @first < other }
+    }
+
     (index, low) = split<C>(leaving)
     edit cluster = @clusters[index]
     cluster.remove(low)
     if cluster.is_empty() { @summary.remove(index) }
+    prove @has_valid_parts()
+    prove every other: Int {
+      @is_in_cluster(other) == ((old self).is_in_cluster(other) and other != leaving)
+    }
 
     if leaving == @last {
       @last = if @summary.is_empty() { @first } else { i32(@last_key_in(@summary.maximum())) }
@@ -107,33 +119,63 @@ pub Node<C> is Cluster {
   }
 }
 
-fn Node.first_key_in(self, index: Int) -> Int { join<C>(index, @clusters[index].minimum()) }
+fn Node.first_key_in(self, index: Int) -> Int {
+  proved require @has_valid_parts() and @summary.holds(index)
+  claim @is_in_cluster(result) and index_of(C.max_width, result) == index
+  claim every key: Int {
+    if @is_in_cluster(key) and index_of(C.max_width, key) == index { result <= key }
+  }
 
-fn Node.last_key_in(self, index: Int) -> Int { join<C>(index, @clusters[index].maximum()) }
+  join<C>(index, @clusters[index].minimum())
+}
+
+fn Node.last_key_in(self, index: Int) -> Int {
+  proved require @has_valid_parts() and @summary.holds(index)
+  claim @is_in_cluster(result) and index_of(C.max_width, result) == index
+  claim every key: Int {
+    if @is_in_cluster(key) and index_of(C.max_width, key) == index { key <= result }
+  }
+
+  join<C>(index, @clusters[index].maximum())
+}
 
 // The index of a key's cluster, and its key in that cluster.
 fn split<C: Cluster>(key: Int) -> (Int, Int) {
+  proved require 0 <= key
+  claim result == (index_of(C.max_width, key), low_of(C.max_width, key)) by {
+    unfold index_of(C.max_width, key)
+    unfold low_of(C.max_width, key)
+  }
+
   (key >> C.max_width, key & ((1 << C.max_width) - 1))
 }
 
-fn join<C: Cluster>(index: Int, low: Int) -> Int { (index << C.max_width) | low }
+fn join<C: Cluster>(index: Int, low: Int) -> Int {
+  proved require 0 <= index < 1 << C.max_width and 0 <= low < 1 << C.max_width
+  claim result == key_at(C.max_width, index, low) by { unfold key_at(C.max_width, index, low) }
 
-spec fn Node.is_in_cluster(self, key: Int) -> Bool {
-  size = 1 << C.max_width
-  0 <= key < @clusters.size * size and @clusters[key / size].holds(key % size)
+  (index << C.max_width) | low
 }
 
+// The claims are written in terms of these definitions, which are never compiled.
+
+spec fn Node.is_in_cluster(self, key: Int) -> Bool {
+  index = index_of(C.max_width, key)
+  0 <= index < @clusters.size and @clusters[index].holds(low_of(C.max_width, key))
+}
+
+// The summary holds exactly the indexes of the clusters that have keys.
 spec fn Node.has_valid_parts(self) -> Bool {
   @summary.is_valid()
     and @clusters.size <= @summary.capacity() <= 1 << C.max_width
-    and (every cluster in @clusters {
-      cluster.is_valid() and cluster.capacity() == 1 << C.max_width
-    })
+    and @capacity() <= 1 << max_key_width
+    and (every part in @clusters { part.is_valid() and part.capacity() == 1 << C.max_width })
     and every index: Int {
       @summary.holds(index) == (0 <= index < @clusters.size and @clusters[index].has_keys())
     }
 }
 
+// The first key is below all those in the clusters, and the last is the greatest of them, if any.
 spec fn Node.has_valid_ends(self) -> Bool {
   (every key: Int {
     if @is_in_cluster(key) { @first < key <= @last }
@@ -141,7 +183,42 @@ spec fn Node.has_valid_ends(self) -> Bool {
     and if @last == no_maximum {
       @first == no_minimum
     } else {
-      0 <= @first <= @last < @clusters.size * (1 << C.max_width)
-        and (@first == @last or @is_in_cluster(@last))
+      0 <= @first <= @last < @capacity() and (@first == @last or @is_in_cluster(@last))
     }
+}
+
+// These three are opaque so that a node's proofs use their claims, and needn't multiply or divide.
+
+spec fn index_of(width: KeyWidth, key: Int) -> Int {
+  opaque
+
+  claim (0 <= result) == (0 <= key) and (key < 0 or result <= key)
+
+  key.floor_div(1 << width)
+}
+
+spec fn low_of(width: KeyWidth, key: Int) -> Int {
+  opaque
+
+  claim 0 <= result < 1 << width
+
+  key.floor_mod(1 << width)
+}
+
+spec fn key_at(width: KeyWidth, index: Int, low: Int) -> Int {
+  opaque
+
+  claim if 0 <= low < 1 << width {
+    index_of(width, result) == index and low_of(width, result) == low
+  }
+
+  index * (1 << width) + low
+}
+
+// Keys are ordered by their clusters, and then by their places in them.
+proof fn keys_are_ordered(width: KeyWidth, a: Int, b: Int) {
+  about index_of(width, a), index_of(width, b)
+  claim (a < b)
+    == (index_of(width, a) < index_of(width, b)
+      or index_of(width, a) == index_of(width, b) and low_of(width, a) < low_of(width, b))
 }

@@ -10,10 +10,20 @@ pub type Summary = up_to_6(Word) | up_to_12(Block) | up_to_24(Node<Block>)
 // These two are called whenever a block gains or loses a key. One word is quicker to write every
 // time than to branch around. The larger summaries are only changed if they have to be.
 pub inline fn Summary.record_insert(edit self, block: Int, was_empty: Bool) {
-  if edit self is :up_to_6(word) { word.insert(block) } else if was_empty { @insert(block) }
+  proved require @is_valid() and 0 <= block < @capacity() and was_empty == not @holds(block)
+  claim @is_valid() and @capacity() == (old self).capacity()
+  claim every other: Int { @holds(other) == ((old self).holds(other) or other == block) }
+
+  if edit self is :up_to_6(word) { word.include(block) } else if was_empty { @insert(block) }
 }
 
 pub inline fn Summary.record_remove(edit self, block: Int, is_empty: Bool) {
+  proved require @is_valid() and 0 <= block < @capacity() and @holds(block)
+  claim @is_valid() and @capacity() == (old self).capacity()
+  claim every other: Int {
+    @holds(other) == ((old self).holds(other) and not (is_empty and other == block))
+  }
+
   if edit self is :up_to_6(word) {
     word.remove_if(block, is_empty)
   } else if is_empty {

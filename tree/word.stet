@@ -19,8 +19,7 @@ pub Word is Cluster {
 
   fn maximum(self) -> Int { highest_bit(@bits) }
 
-  // Unlike a node, a word doesn't mind if it has the key already.
-  fn insert(edit self, key: Int) { @bits = with_bit(@bits, key) }
+  fn insert(edit self, key: Int) { @include(key) }
 
   fn remove(edit self, key: Int) { @remove_if(key, true) }
 
@@ -33,6 +32,13 @@ pub Word is Cluster {
     earlier_keys = bits_below(@bits, key)
     if earlier_keys == 0 { none } else { highest_bit(earlier_keys) }
   }
+}
+
+// Unlike `insert`, this doesn't mind if the word has the key already.
+pub fn Word.include(edit self, key: Int) {
+  proved require 0 <= key < 64
+
+  @bits = with_bit(@bits, key)
 }
 
 pub fn Word.remove_if(edit self, key: Int, condition: Bool) {
