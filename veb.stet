@@ -32,7 +32,10 @@ pub type VebMap<V: Owned> {
   keys: KeyTree,
 } where slots.size == 1 << width and slots.size <= keys.words.size * 64
   claim @size == @slots.count(slot => slot is not none)
-  claim every key in 0..@slots.size { @keys.has(key) == (@slots[key] is not none) }
+  claim @keys.is_valid()
+  claim every key: Int {
+    @keys.holds(key) == (0 <= key < @slots.size and @slots[key] is not none)
+  }
 
 // Makes an empty map. This takes time and memory in proportion to 2^width.
 pub fn VebMap.new(width: Width) -> VebMap<V> {
@@ -46,7 +49,12 @@ pub fn VebMap.new(width: Width) -> VebMap<V> {
 // The largest key that the map accepts.
 pub fn VebMap.max_key(self) -> Int { @slots.size - 1 }
 
-pub fn VebMap.is_empty(self) -> Bool { @size == 0 }
+pub fn VebMap.is_empty(self) -> Bool {
+  claim result == every key: Int { @value_at(key) is none }
+
+  prove if @slots.find_where(slot => slot is not none) is some(key) { @value_at(key) is not none }
+  @size == 0
+}
 
 pub inline fn VebMap.has(self, key: Int) -> Bool fails OutOfRange {
   claim fails == not @accepts(key)
@@ -147,6 +155,8 @@ pub inline fn VebMap.predecessor(self, key: Int) -> Entry<Int, V>? fails OutOfRa
 // The tree's bits are far smaller than the slots, and so likelier to be in the cache. Branching on
 // them lets the processor carry on while the slot is still being loaded.
 inline fn VebMap.is_filled(self, key: Int) -> Bool {
+  proved require @accepts(key)
+
   @slots.prefetch(key)
   @keys.has(key)
 }

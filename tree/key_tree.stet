@@ -22,7 +22,12 @@ pub type KeyTree {
   summary: Summary,
 } where words.size == blocks.size * 64 and blocks.size <= 1 << Summary.max_width
 
-pub inline fn KeyTree.has(self, key: Int) -> Bool { (@words[key >> 6] >> (key & 63)) & 1 == 1 }
+pub inline fn KeyTree.has(self, key: Int) -> Bool {
+  proved require 0 <= key < @capacity()
+  claim result == @holds(key)
+
+  (@words[key >> 6] >> (key & 63)) & 1 == 1
+}
 
 pub KeyTree is Cluster {
   // A little more than a map can ask for.
@@ -33,7 +38,7 @@ pub KeyTree is Cluster {
   }
 
   spec fn capacity(self) -> Int { @words.size * 64 }
-  spec fn is_valid(self) -> Bool { true }
+  spec fn is_valid(self) -> Bool { @has_valid_parts() and @has_valid_ends() }
 
   fn empty(width: Int) -> KeyTree {
     index_width = max(width - 12, 0)
@@ -53,7 +58,11 @@ pub KeyTree is Cluster {
 
   fn maximum(self) -> Int { @last }
 
+  // An inline member doesn't pass the trait's claims on to its callers, so these repeat them.
   inline fn insert(edit self, key: Int) {
+    claim @is_valid() and @capacity() == (old self).capacity()
+    claim every other: Int { @holds(other) == ((old self).holds(other) or other == key) }
+
     (@first, @last) = (min(@first, key), max(@last, key))
 
     (word, block) = (key >> 6, key >> 12)
@@ -64,10 +73,18 @@ pub KeyTree is Cluster {
   }
 
   inline fn remove(edit self, key: Int) {
+    claim @is_valid() and @capacity() == (old self).capacity()
+    claim every other: Int { @holds(other) == ((old self).holds(other) and other != key) }
+
     (word, block) = (key >> 6, key >> 12)
     @words[word] = without_bit(@words[word], key & 63)
     @blocks[block] = without_bit(@blocks[block], word & 63, only_if: @words[word] == 0)
     @summary.record_remove(block, is_empty: @blocks[block] == 0)
+    prove @has_valid_parts()
+    prove every other: Int { @holds(other) == ((old self).holds(other) and other != key) }
+    prove every other: Int {
+      if @holds(other) { @summary.holds(other / 4096) }
+    }
 
     if @first == @last {
       (@first, @last) = (no_minimum, no_maximum)
@@ -104,22 +121,82 @@ pub KeyTree is Cluster {
 
 // Few searches get this far, so these two aren't forced into the callers' loops.
 fn KeyTree.first_after_block(self, block: Int) -> Int? {
+  proved require @has_valid_parts() and 0 <= block < @blocks.size
+  claim if result is some(found) { @holds(found) and block < found / 4096 }
+  claim every key: Int {
+    if @holds(key) and block < key / 4096 { result is some(found) and found <= key }
+  }
+
   @first_in_block(try @summary.successor(block))
 }
 
 fn KeyTree.last_before_block(self, block: Int) -> Int? {
+  proved require @has_valid_parts() and 0 <= block < @blocks.size
+  claim if result is some(found) { @holds(found) and found / 4096 < block }
+  claim every key: Int {
+    if @holds(key) and key / 4096 < block { result is some(found) and key <= found }
+  }
+
   @last_in_block(try @summary.predecessor(block))
 }
 
 // In each of these the index is checked first, which shows that the product can't overflow.
 inline fn KeyTree.first_in_block(self, block: Int) -> Int {
+  proved require @has_valid_parts() and @summary.holds(block)
+  claim @holds(result) and result / 4096 == block
+  claim every key: Int {
+    if @holds(key) and key / 4096 == block { result <= key }
+  }
+
   @first_in_word(lowest_bit(@blocks[block]) + block * 64)
 }
 
 inline fn KeyTree.last_in_block(self, block: Int) -> Int {
+  proved require @has_valid_parts() and @summary.holds(block)
+  claim @holds(result) and result / 4096 == block
+  claim every key: Int {
+    if @holds(key) and key / 4096 == block { key <= result }
+  }
+
   @last_in_word(highest_bit(@blocks[block]) + block * 64)
 }
 
-inline fn KeyTree.first_in_word(self, word: Int) -> Int { lowest_bit(@words[word]) + word * 64 }
+inline fn KeyTree.first_in_word(self, word: Int) -> Int {
+  proved require 0 <= word < @words.size and @words[word] != 0
+  claim @holds(result) and result / 64 == word
+  claim every key: Int {
+    if @holds(key) and key / 64 == word { result <= key }
+  }
 
-inline fn KeyTree.last_in_word(self, word: Int) -> Int { highest_bit(@words[word]) + word * 64 }
+  lowest_bit(@words[word]) + word * 64
+}
+
+inline fn KeyTree.last_in_word(self, word: Int) -> Int {
+  proved require 0 <= word < @words.size and @words[word] != 0
+  claim @holds(result) and result / 64 == word
+  claim every key: Int {
+    if @holds(key) and key / 64 == word { key <= result }
+  }
+
+  highest_bit(@words[word]) + word * 64
+}
+
+// The claims are written in terms of these definitions, which are never compiled.
+
+// Each level says exactly which parts of the one below are in use.
+spec fn KeyTree.has_valid_parts(self) -> Bool {
+  @summary.is_valid()
+    and @blocks.size <= @summary.capacity()
+    and (every word in 0..@words.size {
+      has_bit(@blocks[word / 64], word % 64) == (@words[word] != 0)
+    })
+    and every block: Int {
+      @summary.holds(block) == (0 <= block < @blocks.size and @blocks[block] != 0)
+    }
+}
+
+spec fn KeyTree.has_valid_ends(self) -> Bool {
+  (every key: Int {
+    if @holds(key) { @first <= key <= @last }
+  }) and if @last == no_maximum { @first == no_minimum } else { @holds(@first) and @holds(@last) }
+}
