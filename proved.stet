@@ -12,13 +12,74 @@ pub fn look_up(map: VebMap<Text>, key: Int) -> read Text? {
   map.get(key)
 }
 
-// Inserting a new key and then removing it gives the value back, and restores the earlier contents.
+// Inserting a new key and then removing it gives the value back, and restores every answer.
 pub fn insert_then_remove(edit map: VebMap<Text>, key: Int, value: Str) -> Text? {
   proved require map.accepts(key) and map.value_at(key) is none
   claim succeeds and result == value
   claim map.size == old map.size
   claim every other: Int { map.value_at(other) == (old map).value_at(other) }
+  claim identical(map.minimum(), (old map).minimum())
+    and identical(map.maximum(), (old map).maximum())
+  claim every other in 0..1 << map.width {
+    identical(map.successor(other), (old map).successor(other))
+  }
+
+  claim every other in 0..1 << map.width {
+    identical(map.predecessor(other), (old map).predecessor(other))
+  }
 
   map.insert(key, value)
   map.remove(key)
+}
+
+// The plain sorted list of a map's keys, which is found by trying each one in turn.
+spec fn sorted_keys(map: VebMap<Text>) -> [Int] {
+  opaque
+
+  claim every key: Int { result.has(key) == map.is_used(key) }
+  claim every j in 0..result.size {
+    every i in 0..j { result[i] < result[j] }
+  }
+
+  range_list(0, 1 << map.width).filter(key => map.is_used(key))
+}
+
+// Each of the four searches finds what a scan of that list does.
+pub proof fn searches_match_a_sorted_list(map: VebMap<Text>, key: Int) {
+  require map.accepts(key)
+  claim map.minimum()?.key == sorted_keys(map).first()
+  claim map.maximum()?.key == sorted_keys(map).last()
+  claim map.successor(key)?.key == sorted_keys(map).first_where(other => other > key)
+  claim map.predecessor(key)?.key == sorted_keys(map).last_where(other => other < key)
+
+  keys = sorted_keys(map)
+  prove every other in keys { map.is_used(other) }
+  prove if map.minimum() is some(entry) { keys.has(entry.key) }
+  prove if map.maximum() is some(entry) { keys.has(entry.key) }
+  prove if map.successor(key) is some(entry) { keys.has(entry.key) }
+  prove if map.predecessor(key) is some(entry) { keys.has(entry.key) }
+}
+
+// A caller that walks the map comes to its end, and meets every key once, in order, and no others.
+pub fn walk(map: VebMap<Text>) -> List<Int> {
+  claim succeeds and every key: Int { result.has(key) == map.is_used(key) }
+  claim succeeds and every i in 1..result.size { result[i - 1] < result[i] }
+  claim terminates
+
+  spec end = 1 << map.width
+  var keys = List<Int>(), next = map.minimum()?.key
+  while next is some(key) {
+    invariant if next is some(ahead) { map.is_used(ahead) }
+    invariant every other: Int {
+      keys.has(other) == (map.is_used(other) and other < (next else end))
+    }
+
+    invariant every i in 1..keys.size { keys[i - 1] < keys[i] }
+    decreases end - (next else end)
+
+    keys.push(key)
+    next = map.successor(key)?.key
+  }
+
+  keys
 }

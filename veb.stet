@@ -47,18 +47,22 @@ pub fn VebMap.new(width: Width) -> VebMap<V> {
 }
 
 // The largest key that the map accepts.
-pub fn VebMap.max_key(self) -> Int { @slots.size - 1 }
+pub fn VebMap.max_key(self) -> Int {
+  claim result == (1 << @width) - 1
+
+  @slots.size - 1
+}
 
 pub fn VebMap.is_empty(self) -> Bool {
-  claim result == every key: Int { @value_at(key) is none }
+  claim result == every key: Int { not @is_used(key) }
 
-  prove if @slots.find_where(slot => slot is not none) is some(key) { @value_at(key) is not none }
+  prove if @slots.find_where(slot => slot is not none) is some(key) { @is_used(key) }
   @size == 0
 }
 
 pub inline fn VebMap.has(self, key: Int) -> Bool fails OutOfRange {
   claim fails == not @accepts(key)
-  claim if succeeds { result == (@value_at(key) is not none) }
+  claim if succeeds { result == @is_used(key) }
   claim terminates
   claim never allocates
 
@@ -113,6 +117,11 @@ pub inline fn VebMap.remove(edit self, key: Int) -> ignorable V? fails OutOfRang
 
 // The entry with the smallest key.
 pub inline fn VebMap.minimum(self) -> Entry<Int, V>? {
+  claim if result is some(entry) { @has_entry(entry) }
+  claim every other: Int {
+    if @is_used(other) { result is some(entry) and entry.key <= other }
+  }
+
   claim terminates
   claim never allocates
 
@@ -121,6 +130,11 @@ pub inline fn VebMap.minimum(self) -> Entry<Int, V>? {
 
 // The entry with the largest key.
 pub inline fn VebMap.maximum(self) -> Entry<Int, V>? {
+  claim if result is some(entry) { @has_entry(entry) }
+  claim every other: Int {
+    if @is_used(other) { result is some(entry) and other <= entry.key }
+  }
+
   claim terminates
   claim never allocates
 
@@ -133,6 +147,11 @@ const prefetch_distance = 3
 // The nearest entry that's strictly above a key, which needn't be in the map.
 pub inline fn VebMap.successor(self, key: Int) -> Entry<Int, V>? fails OutOfRange {
   claim fails == not @accepts(key)
+  claim if succeeds and result is some(entry) { @has_entry(entry) and key < entry.key }
+  claim every other: Int {
+    if succeeds and @is_used(other) and key < other { result is some(entry) and entry.key <= other }
+  }
+
   claim terminates
   claim never allocates
 
@@ -144,6 +163,11 @@ pub inline fn VebMap.successor(self, key: Int) -> Entry<Int, V>? fails OutOfRang
 // The nearest entry that's strictly below a key, which needn't be in the map.
 pub inline fn VebMap.predecessor(self, key: Int) -> Entry<Int, V>? fails OutOfRange {
   claim fails == not @accepts(key)
+  claim if succeeds and result is some(entry) { @has_entry(entry) and entry.key < key }
+  claim every other: Int {
+    if succeeds and @is_used(other) and other < key { result is some(entry) and other <= entry.key }
+  }
+
   claim terminates
   claim never allocates
 
@@ -176,6 +200,12 @@ pub spec fn VebMap.accepts(self, key: Int) -> Bool { 0 <= key < 1 << @width }
 
 pub spec fn VebMap.value_at(self, key: Int) -> V? {
   if @accepts(key) { @slots[key] } else { none }
+}
+
+pub spec fn VebMap.is_used(self, key: Int) -> Bool { @value_at(key) is not none }
+
+pub spec fn VebMap.has_entry(self, entry: Entry<Int, V>) -> Bool {
+  @value_at(entry.key) is some(value) and identical(value, entry.value)
 }
 
 pub spec fn VebMap.differs_only_at(self, key: Int, before: VebMap<V>) -> Bool {
