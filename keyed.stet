@@ -6,6 +6,9 @@ import ./veb { Entry, OutOfRange, VebMap, Width }
 
 // Its methods are VebMap's. They fail with OutOfRange if a key's integer doesn't fit the width.
 pub type KeyedMap<K: Owned + Copy, V: Owned> { to_int: fn(K) -> Int, entries: VebMap<Stored<K, V>> }
+  claim every pub method except [get] {
+    if (old self).is_valid() { @is_valid() }
+  }
 
 // Keeping the key beside its value saves the user from supplying a conversion back.
 type Stored<K: Owned + Copy, V: Owned> { key: K, value: V }
@@ -13,14 +16,31 @@ type Stored<K: Owned + Copy, V: Owned> { key: K, value: V }
 // Makes an empty map. `to_int` has to give smaller keys smaller integers. The map knows a key only
 // by its integer, so it treats two keys that share one as the same key.
 pub fn KeyedMap.new(width: Width, take to_int: fn(K) -> Int) -> KeyedMap<K, V> {
+  claim every key: K { result.number_of(key) == to_int(key) }
+  claim every key: K { result.accepts(key) == (0 <= to_int(key) < 1 << width) }
+  claim result.is_valid() and result.size() == 0 and every key: K { not result.is_used(key) }
+
   KeyedMap { to_int, entries: VebMap<Stored<K, V>>.new(width) }
 }
 
 pub fn KeyedMap.size(self) -> Size { @entries.size }
 
-pub fn KeyedMap.is_empty(self) -> Bool { @entries.is_empty() }
+pub fn KeyedMap.is_empty(self) -> Bool {
+  claim result == (@size() == 0)
+  claim if @is_valid() {
+    result == every key: K { not @is_used(key) }
+  }
 
-pub inline fn KeyedMap.has(self, key: K) -> Bool fails OutOfRange { @entries.has(@to_int(key)) }
+  prove if @is_valid() and @entries.minimum() is some(entry) { @is_used(entry.value.key) }
+  @entries.is_empty()
+}
+
+pub inline fn KeyedMap.has(self, key: K) -> Bool fails OutOfRange {
+  claim fails == not @accepts(key)
+  claim if succeeds { result == @is_used(key) }
+
+  @entries.has(@to_int(key))
+}
 
 pub fn KeyedMap.get(self, key: K) -> edit V? fails OutOfRange {
   edit stored = try @entries.get(@to_int(key))
@@ -29,32 +49,118 @@ pub fn KeyedMap.get(self, key: K) -> edit V? fails OutOfRange {
 
 pub inline fn KeyedMap.insert(edit self, take key: K, take value: V) -> ignorable V?
     fails OutOfRange {
+  claim fails == not @accepts(key)
+  claim if fails { identical(self, old self) }
+  claim if succeeds { identical(result, (old self).value_at(key)) }
+  claim if succeeds { @has_entry(key, value) }
+  claim if succeeds { @size() == (old self).size() + Int(result is none) }
+  claim @differs_only_at(key, old self)
+
   number = @to_int(key)
   replaced = try @entries.insert(number, Stored { key, value })
   replaced.value
 }
 
 pub inline fn KeyedMap.remove(edit self, key: K) -> ignorable V? fails OutOfRange {
+  claim fails == not @accepts(key)
+  claim if fails { identical(self, old self) }
+  claim if succeeds { identical(result, (old self).value_at(key)) }
+  claim not @is_used(key)
+  claim if succeeds { @size() == (old self).size() - Int(result is not none) }
+  claim @differs_only_at(key, old self)
+
   removed = try @entries.remove(@to_int(key))
   removed.value
 }
 
-pub inline fn KeyedMap.minimum(self) -> Entry<K, V>? { with_own_key(try @entries.minimum()) }
+pub inline fn KeyedMap.minimum(self) -> Entry<K, V>? {
+  claim if @is_valid() and result is some(entry) { @has_entry(entry.key, entry.value) }
+  claim every other: K {
+    if @is_valid() and @is_used(other) {
+      result is some(entry) and not @is_before(other, entry.key)
+    }
+  }
 
-pub inline fn KeyedMap.maximum(self) -> Entry<K, V>? { with_own_key(try @entries.maximum()) }
+  with_own_key(try @entries.minimum())
+}
+
+pub inline fn KeyedMap.maximum(self) -> Entry<K, V>? {
+  claim if @is_valid() and result is some(entry) { @has_entry(entry.key, entry.value) }
+  claim every other: K {
+    if @is_valid() and @is_used(other) {
+      result is some(entry) and not @is_before(entry.key, other)
+    }
+  }
+
+  with_own_key(try @entries.maximum())
+}
 
 pub inline fn KeyedMap.successor(self, key: K) -> Entry<K, V>? fails OutOfRange {
   from self
+  claim fails == not @accepts(key)
+  claim if succeeds and @is_valid() and result is some(entry) {
+    @has_entry(entry.key, entry.value) and @is_before(key, entry.key)
+  }
+
+  claim every other: K {
+    if succeeds and @is_valid() and @is_used(other) and @is_before(key, other) {
+      result is some(entry) and not @is_before(other, entry.key)
+    }
+  }
 
   with_own_key(try @entries.successor(@to_int(key)))
 }
 
 pub inline fn KeyedMap.predecessor(self, key: K) -> Entry<K, V>? fails OutOfRange {
   from self
+  claim fails == not @accepts(key)
+  claim if succeeds and @is_valid() and result is some(entry) {
+    @has_entry(entry.key, entry.value) and @is_before(entry.key, key)
+  }
+
+  claim every other: K {
+    if succeeds and @is_valid() and @is_used(other) and @is_before(other, key) {
+      result is some(entry) and not @is_before(entry.key, other)
+    }
+  }
 
   with_own_key(try @entries.predecessor(@to_int(key)))
 }
 
 fn with_own_key<K: Owned + Copy, V: Owned>(entry: Entry<Int, Stored<K, V>>) -> Entry<K, V> {
   Entry { key: entry.value.key, value: entry.value.value }
+}
+
+// The claims above are written in terms of these definitions, which are never compiled.
+
+// Each key is kept under its own integer. That's true of a new map, and every call keeps it so. It
+// can't be a claim on the type, since it calls the user's function.
+pub spec fn KeyedMap.is_valid(self) -> Bool {
+  every number: Int {
+    if @entries.value_at(number) is some(stored) { @number_of(stored.key) == number }
+  }
+}
+
+pub spec fn KeyedMap.number_of(self, key: K) -> Int { @to_int(key) }
+
+pub spec fn KeyedMap.is_before(self, key: K, other: K) -> Bool {
+  @number_of(key) < @number_of(other)
+}
+
+pub spec fn KeyedMap.accepts(self, key: K) -> Bool { @entries.accepts(@number_of(key)) }
+
+pub spec fn KeyedMap.is_used(self, key: K) -> Bool { @entries.is_used(@number_of(key)) }
+
+pub spec fn KeyedMap.value_at(self, key: K) -> V? {
+  if @entries.value_at(@number_of(key)) is some(stored) { some(stored.value) } else { none }
+}
+
+pub spec fn KeyedMap.has_entry(self, key: K, value: V) -> Bool {
+  @entries.value_at(@number_of(key)) is some(stored)
+    and identical(stored.key, key)
+    and identical(stored.value, value)
+}
+
+pub spec fn KeyedMap.differs_only_at(self, key: K, before: KeyedMap<K, V>) -> Bool {
+  identical(@to_int, before.to_int) and @entries.differs_only_at(@number_of(key), before.entries)
 }
