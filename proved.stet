@@ -1,5 +1,6 @@
 // This file is only here for its proofs, and users can't import it.
 
+import ./keyed { KeyedMap }
 import ./veb { VebMap }
 
 // `get` returns a place, so it can't have claims of its own.
@@ -10,6 +11,15 @@ pub fn look_up(map: VebMap<Text>, key: Int) -> read Text? {
   claim never allocates
 
   map.get(key)
+}
+
+// A change made in place reaches that key's value, and nothing else. It never adds a key.
+pub fn change_in_place(edit map: VebMap<Text>, key: Int, take value: Text) {
+  claim fails == not map.accepts(key)
+  claim map.value_at(key) == if (old map).is_used(key) { some(value) } else { none }
+  claim map.differs_only_at(key, old map) and map.size == old map.size
+
+  if edit map.get(key) is some(place) { place = value }
 }
 
 // Inserting a new key and then removing it gives the value back, and restores every answer.
@@ -82,4 +92,55 @@ pub fn walk(map: VebMap<Text>) -> List<Int> {
   }
 
   keys
+}
+
+pub fn keyed_look_up(map: KeyedMap<i16, Text>, key: i16) -> read Text? {
+  claim fails == not map.accepts(key)
+  claim if succeeds { result == map.value_at(key) }
+
+  map.get(key)
+}
+
+pub fn keyed_change_in_place(edit map: KeyedMap<i16, Text>, key: i16, take value: Text) {
+  claim fails == not map.accepts(key)
+  claim map.value_at(key) == if (old map).is_used(key) { some(value) } else { none }
+  claim map.differs_only_at(key, old map) and map.size() == (old map).size()
+  claim if (old map).is_valid() { map.is_valid() }
+
+  if edit map.get(key) is some(place) { place = value }
+}
+
+pub fn keyed_insert_then_remove(edit map: KeyedMap<i16, Text>, key: i16, value: Str) -> Text? {
+  proved require map.accepts(key) and not map.is_used(key)
+  claim succeeds and result == value
+  claim map.size() == (old map).size()
+  claim every other: i16 { map.value_at(other) == (old map).value_at(other) }
+
+  map.insert(key, value)
+  map.remove(key)
+}
+
+// If a conversion keeps its keys in order, then the searches go by the keys' own order.
+pub proof fn keyed_searches_go_by_key(map: KeyedMap<i16, Text>, key: i16, used: i16) {
+  require map.is_valid(), map.accepts(key), map.is_used(used)
+  require every a: i16, b: i16 { (a < b) == map.is_before(a, b) }
+  claim map.minimum() is some(entry) and entry.key <= used
+  claim map.maximum() is some(entry) and used <= entry.key
+  claim if key < used {
+    map.successor(key) is some(entry) and key < entry.key <= used
+  }
+
+  claim if used < key {
+    map.predecessor(key) is some(entry) and used <= entry.key < key
+  }
+}
+
+fn shifted(key: i16) -> Int { Int(key) + 32_768 }
+
+// There are such maps, and this one accepts every key.
+pub fn signed_map() -> KeyedMap<i16, Text> {
+  claim result.is_valid() and every key: i16 { result.accepts(key) }
+  claim every a: i16, b: i16 { (a < b) == result.is_before(a, b) }
+
+  KeyedMap<i16, Text>.new(16, shifted)
 }
