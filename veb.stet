@@ -5,6 +5,8 @@
 
 pub module
 
+must not panic
+
 import ./tree/cluster { Cluster }
 import ./tree/key_tree { KeyTree }
 
@@ -186,6 +188,8 @@ inline fn VebMap.is_filled(self, key: Int) -> Bool {
 }
 
 inline fn VebMap.entry_at(self, key: Int) -> Entry<Int, V> {
+  proved require @is_used(key)
+
   value = @slots[key] else panic("every key in the tree has a value")
   Entry { key, value }
 }

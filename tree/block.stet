@@ -72,4 +72,8 @@ fn Block.last_key_in(self, word: Int) -> Int {
 // A key's word, and its bit in that word.
 fn split(key: Int) -> (Int, Int) { (key >> 6, key & 63) }
 
-fn join(word: Int, bit: Int) -> Int { word * 64 + bit }
+fn join(word: Int, bit: Int) -> Int {
+  proved require 0 <= word < 64 and 0 <= bit < 64
+
+  word * 64 + bit
+}
