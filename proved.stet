@@ -1,7 +1,7 @@
 // This file is only here for its proofs, and users can't import it.
 
 import ./keyed { KeyedMap }
-import ./veb { VebMap }
+import ./veb { VebMap, Width }
 
 // `get` returns a place, so it can't have claims of its own.
 pub fn look_up(map: VebMap<Text>, key: Int) -> read Text? {
@@ -144,3 +144,11 @@ pub fn signed_map() -> KeyedMap<i16, Text> {
 
   KeyedMap<i16, Text>.new(16, shifted)
 }
+
+// A proof about a stored function covers those that the program stores. A table can stand for any
+// conversion at all, even one that's out of order, out of range or gives two keys one integer.
+pub fn map_from_table(width: Width, take numbers: List<Int>) -> KeyedMap<i16, Text> {
+  KeyedMap<i16, Text>.new(width, from_table(_, numbers))
+}
+
+fn from_table(key: i16, numbers: [Int]) -> Int { numbers.get(shifted(key)) else -1 }
