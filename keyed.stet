@@ -31,9 +31,10 @@ pub fn KeyedMap.is_empty(self) -> Bool {
   claim result == (@size() == 0)
   claim if @is_valid() {
     result == every key: K { not @is_used(key) }
+  } by {
+    prove if @entries.minimum() is some(entry) { @is_used(entry.value.key) }
   }
 
-  prove if @is_valid() and @entries.minimum() is some(entry) { @is_used(entry.value.key) }
   @entries.is_empty()
 }
 

@@ -96,6 +96,11 @@ pub KeyTree is Cluster {
   }
 
   inline fn successor(self, key: Int) -> Int? {
+    claim if result is some(found) { @holds(found) and key < found }
+    claim every other: Int {
+      if @holds(other) and key < other { result is some(found) and found <= other }
+    }
+
     (word, block) = (key >> 6, key >> 12)
     later_keys = bits_above(@words[word], key & 63)
     if later_keys != 0 { return word * 64 + lowest_bit(later_keys) }
@@ -106,6 +111,11 @@ pub KeyTree is Cluster {
   }
 
   inline fn predecessor(self, key: Int) -> Int? {
+    claim if result is some(found) { @holds(found) and found < key }
+    claim every other: Int {
+      if @holds(other) and other < key { result is some(found) and other <= found }
+    }
+
     (word, block) = (key >> 6, key >> 12)
     earlier_keys = bits_below(@words[word], key & 63)
     if earlier_keys != 0 { return word * 64 + highest_bit(earlier_keys) }

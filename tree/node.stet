@@ -93,6 +93,10 @@ pub Node<C> is Cluster {
       @is_in_cluster(other) == ((old self).is_in_cluster(other) and other != leaving)
     }
 
+    prove every other: Int {
+      if @is_in_cluster(other) { @summary.holds(index_of(C.max_width, other)) }
+    }
+
     if leaving == @last {
       @last = if @summary.is_empty() { @first } else { i32(@last_key_in(@summary.maximum())) }
     }
@@ -106,6 +110,14 @@ pub Node<C> is Cluster {
 
     (index, low) = split<C>(key)
     if @clusters[index].successor(low) is some(found) { return join<C>(index, found) }
+
+    // The greater keys, of which the last is one, are all in later clusters that are in use.
+    prove every other: Int {
+      if @is_in_cluster(other) and key < other {
+        index < index_of(C.max_width, other) and @summary.holds(index_of(C.max_width, other))
+      }
+    }
+
     @first_key_in(@summary.successor(index) else panic("the last key is in a later cluster"))
   }
 
@@ -115,6 +127,14 @@ pub Node<C> is Cluster {
 
     (index, low) = split<C>(key)
     if @clusters[index].predecessor(low) is some(found) { return join<C>(index, found) }
+
+    // The lesser keys, apart from the first, are all in earlier clusters that are in use.
+    prove every other: Int {
+      if @is_in_cluster(other) and other < key {
+        index_of(C.max_width, other) < index and @summary.holds(index_of(C.max_width, other))
+      }
+    }
+
     if @summary.predecessor(index) is some(earlier) { @last_key_in(earlier) } else { Int(@first) }
   }
 }
