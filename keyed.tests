@@ -1,32 +1,87 @@
+import random
+
 fn shifted(key: i8) -> Int { Int(key) + 128 }
 
-type Step = insert(i8, u8) | remove(i8)
+// The map and a plain sorted list, which are given the same calls.
+type Both<K: Owned + Copy + Equal + Ordered> { map: KeyedMap<K, u8>, pairs: List<(K, u8)> = [] }
+
+fn Both.insert(edit self, key: K, value: u8) {
+  expect @map.insert(key, value) == @listed_value(key)
+  @pairs.retain(pair => pair.0 != key)
+  @pairs.insert(@pairs.count(pair => pair.0 < key), (key, value))
+}
+
+fn Both.remove(edit self, key: K) {
+  expect @map.remove(key) == @listed_value(key)
+  @pairs.retain(pair => pair.0 != key)
+}
+
+fn Both.change_in_place(edit self, key: K, mask: u8) {
+  if edit @map.get(key) is some(value) { value ^= mask }
+  if edit @pairs.first_where(pair => pair.0 == key) is some(pair) { pair.1 ^= mask }
+}
+
+fn Both.expect_same_answers(self, key: K) {
+  expect @map.size() == @pairs.size and @map.is_empty() == @pairs.is_empty()
+  expect @map.has(key) == @pairs.any(pair => pair.0 == key)
+  expect @map.get(key) == @listed_value(key)
+  expect as_pair(@map.minimum()) == @pairs.first() and as_pair(@map.maximum()) == @pairs.last()
+  expect as_pair(@map.successor(key)) == @pairs.first_where(pair => pair.0 > key)
+  expect as_pair(@map.predecessor(key)) == @pairs.last_where(pair => pair.0 < key)
+}
+
+fn Both.listed_value(self, key: K) -> u8? { @pairs.first_where(pair => pair.0 == key)?.1 }
+
+fn as_pair<K: Owned + Copy>(entry: Entry<K, u8>?) -> (K, u8)? {
+  entry.map(found => (found.key, copy found.value))
+}
+
+type Step = insert(i8, u8) | remove(i8) | change_in_place(i8, u8)
 
 test "signed keys give a sorted list's answers" (steps: List<Step>, probe: i8) {
-  var map = KeyedMap<i8, u8>.new(8, shifted), pairs = List<(i8, u8)>()
+  var both = Both { map: KeyedMap<i8, u8>.new(8, shifted) }
   for step in steps {
     match step {
-      :insert(key, value) => {
-        expect map.insert(key, value) == pairs.first_where(pair => pair.0 == key)?.1
-        pairs.retain(pair => pair.0 != key)
-        pairs.insert(pairs.count(pair => pair.0 < key), (key, value))
-      }
-      :remove(key) => {
-        expect map.remove(key) == pairs.first_where(pair => pair.0 == key)?.1
-        pairs.retain(pair => pair.0 != key)
-      }
+      :insert(key, value) => both.insert(key, value)
+      :remove(key) => both.remove(key)
+      :change_in_place(key, mask) => both.change_in_place(key, mask)
     }
 
-    expect map.size() == pairs.size and map.is_empty() == pairs.is_empty()
-    expect map.has(probe) == pairs.any(pair => pair.0 == probe)
-    expect map.get(probe) == pairs.first_where(pair => pair.0 == probe)?.1
-    expect as_pair(map.minimum()) == pairs.first() and as_pair(map.maximum()) == pairs.last()
-    expect as_pair(map.successor(probe)) == pairs.first_where(pair => pair.0 > probe)
-    expect as_pair(map.predecessor(probe)) == pairs.last_where(pair => pair.0 < probe)
+    both.expect_same_answers(probe)
   }
 }
 
-fn as_pair(entry: Entry<i8, u8>?) -> (i8, u8)? { entry.map(found => (found.key, copy found.value)) }
+// Puts key 0 in the middle of the map's range.
+fn centered(key: i32, width: Width) -> Int { Int(key) + (1 << (width - 1)) }
+
+test "wide signed keys give a sorted list's answers, with each kind of summary" {
+  set_time_limit(120s)
+  width = each(12, 13, 18, 19, 24, 25)
+  half = 1 << (width - 1)
+  var both = Both { map: KeyedMap<i32, u8>.new(width, centered(_, width)) }, rng = random.new(width)
+  for end in [-half, half - 1] { both.insert(i32(end), 0) }
+  for beyond in [-half - 1, half] {
+    expect both.map.insert(i32(beyond), 0) fails OutOfRange { .. }
+  }
+
+  for _ in 0..1000 {
+    // A key differs from a stored one in some number of low bits, which is often none.
+    stored = rng.choice(both.pairs)?.0 else 0
+    key = i32(((stored + half) ^ rng.below(1 << rng.below(width + 1))) - half)
+    match rng.below(4) {
+      0 => both.remove(key)
+      1 => both.change_in_place(stored, u8(rng.below(256)))
+      else => both.insert(key, u8(rng.below(256)))
+    }
+
+    for probe in [key, stored, i32(rng.below(2 * half) - half)] { both.expect_same_answers(probe) }
+  }
+
+  while rng.choice(both.pairs)?.0 is some(stored) {
+    both.remove(stored)
+    both.expect_same_answers(stored)
+  }
+}
 
 data Time { hour: Int, minute: Int }
 

@@ -21,6 +21,11 @@ fn Both.remove(edit self, key: Int) {
   @pairs.retain(pair => pair.0 != key)
 }
 
+fn Both.change_in_place(edit self, key: Int, mask: u8) {
+  if edit @map.get(key) is some(value) { value ^= mask }
+  if edit @pairs.first_where(pair => pair.0 == key) is some(pair) { pair.1 ^= mask }
+}
+
 fn Both.expect_same_answers(self, key: Int) {
   expect @map.size == @pairs.size and @map.is_empty() == @pairs.is_empty()
   expect @map.get(key) == value_in(@pairs, key)
@@ -55,7 +60,7 @@ fn as_pair(entry: Entry<Int, u8>?) -> Pair? { entry.map(found => (found.key, cop
 const edge_keys = [0, 1, 63, 64, 4095, 4096, 4097, 8191, 8192, 16_383]
 
 type Pick = Int where 0 <= it < 10
-type Step = insert(Pick, u8) | remove(Pick) | insert_and_remove(Pick)
+type Step = insert(Pick, u8) | remove(Pick) | change_in_place(Pick, u8) | insert_and_remove(Pick)
 
 test "any steps give a sorted list's answers" (steps: List<Step>) {
   var both = Both.new(14)
@@ -63,6 +68,7 @@ test "any steps give a sorted list's answers" (steps: List<Step>) {
     match step {
       :insert(pick, value) => both.insert(edge_keys[pick], value)
       :remove(pick) => both.remove(edge_keys[pick])
+      :change_in_place(pick, mask) => both.change_in_place(edge_keys[pick], mask)
 
       // The list is left out of this one, so the map has to end up as it was.
       :insert_and_remove(pick) => if not both.map.has(edge_keys[pick]) {
@@ -89,6 +95,11 @@ test "a long run gives a sorted list's answers" {
     if rng.below(2) == 0 { both.insert(key, u8(rng.below(256))) } else { both.remove(key) }
     both.expect_same_answers(key)
     both.expect_same_answers(rng.below(1 << width))
+
+    for changed in [key, rng.choice(both.pairs)?.0 else key] {
+      both.change_in_place(changed, u8(rng.below(256)))
+      both.expect_same_answers(changed)
+    }
   }
 
   both.expect_same_walks()
