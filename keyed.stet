@@ -32,7 +32,9 @@ pub fn KeyedMap.is_empty(self) -> Bool {
   claim if @is_valid() {
     result == every key: K { not @is_used(key) }
   } by {
-    prove if @entries.minimum() is some(entry) { @is_used(entry.value.key) }
+    prove every number: Int {
+      if @entries.value_at(number) is some(stored) { @is_used(stored.key) }
+    }
   }
 
   @entries.is_empty()

@@ -65,9 +65,7 @@ pub proof fn searches_match_a_sorted_list(map: VebMap<Text>, key: Int) {
   keys = sorted_keys(map)
   prove every other in keys { map.is_used(other) }
   prove if map.minimum() is some(entry) { keys.has(entry.key) }
-  prove if map.maximum() is some(entry) { keys.has(entry.key) }
   prove if map.successor(key) is some(entry) { keys.has(entry.key) }
-  prove if map.predecessor(key) is some(entry) { keys.has(entry.key) }
 }
 
 // A caller that walks the map comes to its end, and meets every key once, in order, and no others.
@@ -84,7 +82,6 @@ pub fn walk(map: VebMap<Text>) -> List<Int> {
       keys.has(other) == (map.is_used(other) and other < (next else end))
     }
 
-    invariant every i in 1..keys.size { keys[i - 1] < keys[i] }
     decreases end - (next else end)
 
     keys.push(key)

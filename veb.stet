@@ -56,9 +56,7 @@ pub fn VebMap.max_key(self) -> Int {
 }
 
 pub fn VebMap.is_empty(self) -> Bool {
-  claim result == every key: Int { not @is_used(key) } by {
-    prove if @slots.find_where(slot => slot is not none) is some(key) { @is_used(key) }
-  }
+  claim result == every key: Int { not @is_used(key) }
 
   @size == 0
 }

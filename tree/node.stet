@@ -162,10 +162,7 @@ fn Node.last_key_in(self, index: Int) -> Int {
 // The index of a key's cluster, and its key in that cluster.
 fn split<C: Cluster>(key: Int) -> (Int, Int) {
   proved require 0 <= key
-  claim result == (index_of(C.max_width, key), low_of(C.max_width, key)) by {
-    unfold index_of(C.max_width, key)
-    unfold low_of(C.max_width, key)
-  }
+  claim result == (index_of(C.max_width, key), low_of(C.max_width, key))
 
   (key >> C.max_width, key & ((1 << C.max_width) - 1))
 }
