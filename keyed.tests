@@ -1,4 +1,5 @@
 import random
+import sim
 
 fn shifted(key: i8) -> Int { Int(key) + 128 }
 
@@ -118,4 +119,17 @@ test "two keys that share an integer are the same key" {
   alarms.insert(Time { hour: 7, minute: 0 }, "wake")
   expect alarms.insert(Time { hour: 7, minute: 30 }, "leave") == "wake"
   expect alarms.size() == 1 and alarms.minimum()?.key == Time { hour: 7, minute: 30 }
+}
+
+// A claim can't say this, since a KeyedMap calls a stored function.
+test "no call allocates, if the keys own no memory" {
+  var map = KeyedMap<i8, u8>.new(8, shifted)
+  allocated = sim.bytes_allocated(() => {
+    for key in [i8(5), -7, 5] { map.insert(key, 1) }
+    _ = (map.has(5), map.get(5), map.minimum(), map.maximum())
+    _ = (map.successor(0), map.predecessor(0))
+    for key in [i8(5), -7, 5] { map.remove(key) }
+  })
+
+  expect allocated == 0
 }

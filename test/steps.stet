@@ -16,26 +16,8 @@ const widths = [6, 12, 18, 24, 28]
 // first quarter shows a call that slows down as the map fills.
 const crowds = [0, 5000]
 
-const filled = """
-  fn filled(width: Width, crowd: Int) -> VebMap<Bool> \{
-    var map = VebMap<Bool>.new(width)
-    for key in [0, map.max_key()] \{ map.insert(key, true) }
-    for i in 0..crowd \{ map.insert(i * 7919 % map.max_key() / 4, true) }
-    map
-  }
-  """
-
-const key = "each(0, map.max_key() / 2, map.max_key())"
-
-const calls: List<Text> = [
-  "minimum()",
-  "maximum()",
-  "has({key})",
-  "get({key})",
-  "insert({key}, false)",
-  "remove({key})",
-  "successor({key})",
-  "predecessor({key})",
+const calls_with_key = [
+  "has(KEY)", "get(KEY)", "insert(KEY, false)", "remove(KEY)", "successor(KEY)", "predecessor(KEY)",
 ]
 
 data Report is Json { lines: List<Line> }
@@ -43,44 +25,59 @@ data Line is Json { text: Text, is_complete: Bool, cases: List<Case> }
 data Case is Json { choices: List<Text>, ending: Text, work: Int }
 
 data NotCounted { line: Text }
-data TooMuchWork { call: Text, choices: List<Text>, width: Int, crowd: Int, work: Int, limit: Int }
+data TooMuchWork { setup: Text, call: Text, choices: List<Text>, work: Int, limit: Int }
 
 fn count(lines: [Text]) -> Report {
   options = exec.Start { input_permit: exec.any_input() }
   input = lines.join("\n")
   json.decode<Report>(
-    exec.output("stet eval veb.stet --cost --json --for 5m", options, input: input.bytes)
+    exec.output("stet eval keyed.stet --cost --json --for 5m", options, input: input.bytes)
   )
 }
 
 // The number of times that one bit has to double to reach a width.
 fn doublings(width: Int) -> Int { 64 - u64(width - 1).leading_zeros() }
 
-fn check_calls(width: Int, crowd: Int) {
-  var lines: List<Text> = [filled, "var map = filled({width}, {crowd})", "  map.size"]
-  for call in calls { lines.push("  map.{call}") }
+// `new_map` is the code that makes an empty map of Bools.
+fn check_calls(new_map: Str, width: Int, crowd: Int) {
+  top = (1 << width) - 1
+  setup = "var map = {new_map}; map.insert(0, true); map.insert({top}, true); "
+    + "for i in 0..{crowd} \{ map.insert(i * 7919 % {top} / 4, true) }"
 
-  // A line's work includes making the map, and `map.size` shows how much that is.
+  // A line's work includes the setup's, and the first one, which calls nothing, shows how much.
+  var lines: List<Text> = [
+    "fn same(key: Int) -> Int \{ key }",
+    setup,
+    "  0",
+    "  map.minimum()",
+    "  map.maximum()",
+  ]
+  for call in calls_with_key {
+    lines.push("  map.{call.replace("KEY", "each(0, {top / 2}, {top})")}")
+  }
+
   report = count(lines)
   baseline = report.lines[2].cases[0].work
   limit = work_per_doubling * doublings(width)
 
-  for at, call in calls {
-    line = report.lines[3 + at]
+  for line in report.lines[3..lines.size] {
     if not line.is_complete or line.cases.is_empty() { fail NotCounted { line: line.text } }
 
     for case in line.cases {
       work = case.work - baseline
       if case.ending != "finished" or work <= 0 { fail NotCounted { line: line.text } }
       if work > limit {
-        fail TooMuchWork { call, choices: case.choices, width, crowd, work, limit }
+        fail TooMuchWork { setup, call: line.text, choices: case.choices, work, limit }
       }
     }
   }
 }
 
 fn main() {
-  for width in widths {
-    for crowd in crowds { check_calls(width, crowd) }
+  for crowd in crowds {
+    for width in widths { check_calls("VebMap<Bool>.new({width})", width, crowd) }
+
+    // A KeyedMap passes each call on to a VebMap, so one width shows what it adds.
+    check_calls("KeyedMap<Int, Bool>.new(18, same)", 18, crowd)
   }
 }
