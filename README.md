@@ -83,24 +83,40 @@ To time one, run `stet build bench/loads/main.stet -o tmp/loads && tmp/loads NAM
 | `scattered` | Fills a 24-bit map with 2 million Ints, makes 50 million mixed calls, walks it and empties it | 2.7 s | 146 MiB |
 
 ## What's proved
-These are proved of `VebMap`, for the types of value that the package itself uses, such as Int, and
-for calls that don't panic.
-- A new map is empty. `get` gives the value that was last inserted under a key, until it's removed.
+These hold at every width, for every set of keys.
+- A new map is empty. `get` gives the value that was last stored under a key, until it's removed.
   `insert` and `remove` return the earlier value, and leave every other key's value alone.
-- `size` is the number of keys that have a value.
-- Inserting a new key and then removing it restores every key's value, and the size.
+- A change made in place through `get` reaches that key's value, and nothing else.
+- `minimum`, `maximum`, `successor` and `predecessor` give the entry that a plain sorted list would,
+  and none only if there isn't one. A walk by `successor` meets each key once, in order.
+- `size` is the number of keys that have a value, and `is_empty()` says whether there are any.
+- Inserting a new key and then removing it restores every key's value, the size, and the answer of
+  each search.
 - A call refuses a key exactly when it's out of range, and then changes nothing.
-- Lookup, insertion, deletion and the four searches always end, and never allocate.
+- No call panics, given a width of 0 to 28.
+- A `VebMap`'s lookup, insertion, deletion and four searches always end, and never allocate.
+
+A `KeyedMap` is proved to store, change, find, refuse and remove its entries in the same way, in the
+order of their keys' integers. If the conversion keeps the keys in order, that's the keys' own order.
+
+## Where the proofs stop
+- They're checked for the types that the package itself uses, such as Int and Text values. For i16
+  keys, they cover any conversion. Your own `stet prove` shows again, for your types, that the map's
+  calls don't panic, which takes some seconds the first time. So your program can say
+  `must not panic`.
+- Nothing checks that your conversion keeps keys distinct and in order. It may panic or be slow, and
+  the proofs only cover the calls in which it returns.
+- A `KeyedMap`'s searches return a copy of the key, so they allocate if a key owns memory, as a Text
+  does.
+- Making a map can run out of memory.
 
 ## What's only tested
-- **That the minimum, maximum, successor and predecessor are the right entries,** including after an
-  insertion is undone. They're compared with a plain sorted list: for every set of keys in a small
-  tree, and in random runs at every width. A script also fills the widest map with all of its keys.
-  That the key which they find has a value is checked on every call.
-- **That the steps are bounded by the logarithm of the width.** No operation has a loop. A test counts
-  the calls between the levels that a summary is built from, as trees of one to four of them fill and
-  empty, and allows at most six for each. It doesn't count the top level, which calls its summary at
-  most twice.
-- **That no call panics.** The tree's indexes are checked at run time. The map's calls are inlined,
-  so `stet prove` may list some of those checks in your program too.
-- **`KeyedMap`, and changes made in place through `get`.**
+- **That the steps are bounded by the logarithm of the width.** test/steps.stet counts the work of
+  single calls on sparse and crowded maps of 6 to 28 bits, and allows a fixed amount for each
+  doubling of the width. Another test counts the calls between the levels that a summary is built
+  from, as trees of one to four of them fill and empty, and allows at most six for each.
+- **That a `KeyedMap`'s calls end, and allocate nothing** when its keys own no memory.
+- **The key and the range that an `OutOfRange` reports.**
+
+Both kinds of map are also compared with a plain sorted list in random runs, at widths of up to 25
+bits, and a script fills the widest map with all of its keys.
