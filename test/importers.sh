@@ -1,20 +1,52 @@
 #!/bin/sh
-# Adds the package to a new project, as a user would, and releases that.
+# Adds the package to new projects, as its users would, and releases each one.
+#
+# Stet checks generic code again for an importer's types, and by other rules in a library than in a
+# program. So each kind of importer makes every call, with a type of its own.
 set -eu
 
 package=$PWD
 scratch=$(mktemp -d)
 trap 'rm -rf "$scratch"' EXIT
 
-cd "$scratch"
-stet new library package empty
-cd library
-stet add "$package" local/veb
-cat > library.stet <<'STET'
-pub module
+calls='
+import local/veb { OutOfRange, VebMap }
+import local/veb/keyed { KeyedMap }
 
-import local/veb { VebMap }
+type Order { shares: u32, owner: Text }
 
-pub fn first_key(map: VebMap<Text>) -> Int? { map.minimum()?.key }
-STET
-stet release
+fn name_length(name: Text) -> Int { name.size }
+
+pub fn make_every_call(number: Int, name: Text) fails OutOfRange {
+  var map = VebMap<Order>.new(8)
+  map.insert(number, Order { shares: 1, owner: name })
+  if edit map.get(number) is some(order) { order.shares = 2 }
+  _ = (map.has(number), map.size, map.is_empty(), map.width, map.max_key())
+  _ = (map.minimum(), map.maximum(), map.successor(number), map.predecessor(number))
+  map.remove(number)
+
+  var keyed = KeyedMap<Text, Order>.new(8, name_length)
+  keyed.insert(name, Order { shares: 1, owner: name })
+  if edit keyed.get(name) is some(order) { order.shares = 2 }
+  _ = (keyed.has(name), keyed.size(), keyed.is_empty())
+  _ = (keyed.minimum(), keyed.maximum(), keyed.successor(name), keyed.predecessor(name))
+  keyed.remove(name)
+}'
+
+# Takes a starter, the file to write in it, and the lines that go before and after the calls.
+release() {
+  echo "A $1 that begins with: $3"
+  project=$(mktemp -d "$scratch/XXXXXX")
+  cd "$project"
+  if [ "$1" = package ]; then stet new . package empty --name user; else stet new . "$1" empty; fi
+  stet add "$package" local/veb
+  printf '%b\n%s\n%b' "$3" "$calls" "$4" > "$2"
+  stet release
+}
+
+main='\nfn main() { make_every_call(Env.args().size, "Ann") }\n'
+
+release package user.stet 'pub module' ''
+release package user.stet 'pub module\n\nmust only panic explicitly' ''
+release tool src/main.stet '// This one asks for no proofs.' "$main"
+release tool src/main.stet 'must not panic' "$main"
