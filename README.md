@@ -101,9 +101,11 @@ order of their keys' integers. If the conversion keeps the keys in order, that's
 
 ## Where the proofs stop
 - They're checked for the types that the package itself uses, such as Int and Text values. For i16
-  keys, they cover any conversion. Your own `stet prove` shows again, for your types, that the map's
-  calls don't panic, which takes some seconds the first time. So your program can say
-  `must not panic`.
+  keys, they cover any conversion.
+- `stet add` warns of guards and panics, which the claims rule out. If your program says
+  `must not panic`, your own `stet prove` shows that again for your types, which takes some seconds
+  the first time. A library that imports the map can say `must only panic explicitly`, but not
+  `must not panic`, since Stet doesn't use this package's claims there.
 - Nothing checks that your conversion keeps keys distinct and in order. It may panic or be slow, and
   the proofs only cover the calls in which it returns.
 - A `KeyedMap`'s searches return a copy of the key, so they allocate if a key owns memory, as a Text
@@ -119,4 +121,5 @@ order of their keys' integers. If the conversion keeps the keys in order, that's
 - **The key and the range that an `OutOfRange` reports.**
 
 Both kinds of map are also compared with a plain sorted list in random runs, at widths of up to 25
-bits, and a script fills the widest map with all of its keys.
+bits, and a script fills the widest map with all of its keys. Another adds the package to new
+programs and libraries, and releases them.

@@ -2,8 +2,6 @@
 
 pub module
 
-must not panic
-
 import ./veb { Entry, OutOfRange, VebMap, Width }
 
 // Its methods are VebMap's. They fail with OutOfRange if a key's integer doesn't fit the width.

@@ -1,5 +1,9 @@
 // This file is only here for its proofs, and users can't import it.
 
+// This covers both maps. On their own modules it would stop the release of any library that imports
+// them, since Stet doesn't use this package's claims to prove the guards of a library's instances.
+must not panic
+
 import ./keyed { KeyedMap }
 import ./veb { VebMap, Width }
 

@@ -5,8 +5,6 @@
 
 pub module
 
-must not panic
-
 import ./tree/cluster { Cluster }
 import ./tree/key_tree { KeyTree }
 
