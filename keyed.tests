@@ -133,3 +133,11 @@ test "no call allocates, if the keys own no memory" {
 
   expect allocated == 0
 }
+
+fn first_byte(name: Text) -> Int { Int(name.bytes[0]) }
+
+test "finding the minimum doesn't copy its key" {
+  var map = KeyedMap<Text, u8>.new(8, first_byte)
+  map.insert("a".repeat(1000), 1)
+  expect sim.bytes_allocated(() => { _ = map.minimum() }) == 0
+}
