@@ -4,9 +4,6 @@
 - SPEC.md says that an out-of-range key is refused, and also that every answer matches a sorted
   list's, which would have an answer for `get(-1)` or `successor(-1)`. Every call that takes a key
   refuses one that's out of range, since an answer would hide a wrong width or a wrong conversion.
-- Should a `KeyedMap`'s searches lend the key that they find? They return a copy, which allocates if
-  the key owns memory, as a Text does, and so falls short of rule 5. Lending it would change `Entry`
-  for every caller, so they still copy it.
 
 ## Rules that must always hold
 1. A key gives me the value that I last stored under it, until I remove it. Nothing that I do to

@@ -39,7 +39,9 @@ Every call that takes a key fails with `OutOfRange` if the key is below 0 or abo
 ## Other types of key
 A `KeyedMap` takes a conversion that gives smaller keys smaller integers, and different keys
 different ones. It can't check that, and treats two keys that share an integer as the same key. It
-has the calls in the table from `insert` to `predecessor`, and `size()` and `is_empty()`.
+has the calls in the table from `insert` to `predecessor`, and `size()` and `is_empty()`. Its
+searches return a `KeyedEntry`, which borrows the key too. To keep a key such as a Text after you
+change the map, write `key = copy entry.key` first.
 
 ```stet
 import local/veb/keyed { KeyedMap }
@@ -98,6 +100,8 @@ These hold at every width, for every set of keys.
 
 A `KeyedMap` is proved to store, change, find, refuse and remove its entries in the same way, in the
 order of their keys' integers. If the conversion keeps the keys in order, that's the keys' own order.
+That its calls end and never allocate is proved for one program, test/keyed_calls.stet, whose keys
+and values are Texts.
 
 ## Where the proofs stop
 - They're checked for the types that the package itself uses, such as Int and Text values. For i16
@@ -108,8 +112,6 @@ order of their keys' integers. If the conversion keeps the keys in order, that's
   `must not panic`, since Stet doesn't use this package's claims there.
 - Nothing checks that your conversion keeps keys distinct and in order. It may panic or be slow, and
   the proofs only cover the calls in which it returns.
-- A `KeyedMap`'s searches return a copy of the key, so they allocate if a key owns memory, as a Text
-  does.
 - Making a map can run out of memory.
 
 ## What's only tested
@@ -117,7 +119,6 @@ order of their keys' integers. If the conversion keeps the keys in order, that's
   single calls on sparse and crowded maps of 6 to 28 bits, and allows a fixed amount for each
   doubling of the width. Another test counts the calls between the levels that a summary is built
   from, as trees of one to four of them fill and empty, and allows at most six for each.
-- **That a `KeyedMap`'s calls end, and allocate nothing** when its keys own no memory.
 - **The key and the range that an `OutOfRange` reports.**
 
 Both kinds of map are also compared with a plain sorted list in random runs, at widths of up to 25

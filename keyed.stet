@@ -5,13 +5,16 @@ pub module
 import ./veb { Entry, OutOfRange, VebMap, Width }
 
 // Its methods are VebMap's. They fail with OutOfRange if a key's integer doesn't fit the width.
-pub type KeyedMap<K: Owned + Copy, V: Owned> { to_int: fn(K) -> Int, entries: VebMap<Stored<K, V>> }
+pub type KeyedMap<K: Owned, V: Owned> { to_int: fn(K) -> Int, entries: VebMap<Stored<K, V>> }
   claim every pub method except [get] {
     if (old self).is_valid() { @is_valid() }
   }
 
+// A key and its value, which are both borrowed from the map.
+pub data KeyedEntry<K, V> { key: read K, value: read V }
+
 // Keeping the key beside its value saves the user from supplying a conversion back.
-type Stored<K: Owned + Copy, V: Owned> { key: K, value: V }
+type Stored<K: Owned, V: Owned> { key: K, value: V }
 
 // Makes an empty map. `to_int` has to give smaller keys smaller integers. The map knows a key only
 // by its integer, so it treats two keys that share one as the same key.
@@ -76,7 +79,7 @@ pub inline fn KeyedMap.remove(edit self, key: K) -> ignorable V? fails OutOfRang
   removed.value
 }
 
-pub inline fn KeyedMap.minimum(self) -> Entry<K, V>? {
+pub inline fn KeyedMap.minimum(self) -> KeyedEntry<K, V>? {
   claim if @is_valid() and result is some(entry) { @has_entry(entry.key, entry.value) }
   claim every other: K {
     if @is_valid() and @is_used(other) {
@@ -87,7 +90,7 @@ pub inline fn KeyedMap.minimum(self) -> Entry<K, V>? {
   with_own_key(try @entries.minimum())
 }
 
-pub inline fn KeyedMap.maximum(self) -> Entry<K, V>? {
+pub inline fn KeyedMap.maximum(self) -> KeyedEntry<K, V>? {
   claim if @is_valid() and result is some(entry) { @has_entry(entry.key, entry.value) }
   claim every other: K {
     if @is_valid() and @is_used(other) {
@@ -98,7 +101,7 @@ pub inline fn KeyedMap.maximum(self) -> Entry<K, V>? {
   with_own_key(try @entries.maximum())
 }
 
-pub inline fn KeyedMap.successor(self, key: K) -> Entry<K, V>? fails OutOfRange {
+pub inline fn KeyedMap.successor(self, key: K) -> KeyedEntry<K, V>? fails OutOfRange {
   from self
   claim fails == not @accepts(key)
   claim if succeeds and @is_valid() and result is some(entry) {
@@ -114,7 +117,7 @@ pub inline fn KeyedMap.successor(self, key: K) -> Entry<K, V>? fails OutOfRange 
   with_own_key(try @entries.successor(@to_int(key)))
 }
 
-pub inline fn KeyedMap.predecessor(self, key: K) -> Entry<K, V>? fails OutOfRange {
+pub inline fn KeyedMap.predecessor(self, key: K) -> KeyedEntry<K, V>? fails OutOfRange {
   from self
   claim fails == not @accepts(key)
   claim if succeeds and @is_valid() and result is some(entry) {
@@ -130,8 +133,8 @@ pub inline fn KeyedMap.predecessor(self, key: K) -> Entry<K, V>? fails OutOfRang
   with_own_key(try @entries.predecessor(@to_int(key)))
 }
 
-fn with_own_key<K: Owned + Copy, V: Owned>(entry: Entry<Int, Stored<K, V>>) -> Entry<K, V> {
-  Entry { key: entry.value.key, value: entry.value.value }
+fn with_own_key<K: Owned, V: Owned>(entry: Entry<Int, Stored<K, V>>) -> KeyedEntry<K, V> {
+  KeyedEntry { key: entry.value.key, value: entry.value.value }
 }
 
 // The claims above are written in terms of these definitions, which are never compiled.

@@ -33,8 +33,8 @@ fn Both.expect_same_answers(self, key: K) {
 
 fn Both.listed_value(self, key: K) -> u8? { @pairs.first_where(pair => pair.0 == key)?.1 }
 
-fn as_pair<K: Owned + Copy>(entry: Entry<K, u8>?) -> (K, u8)? {
-  entry.map(found => (found.key, copy found.value))
+fn as_pair<K: Owned + Copy>(entry: KeyedEntry<K, u8>?) -> (K, u8)? {
+  entry.map(found => (copy found.key, copy found.value))
 }
 
 type Step = insert(i8, u8) | remove(i8) | change_in_place(i8, u8)
@@ -121,7 +121,6 @@ test "two keys that share an integer are the same key" {
   expect alarms.size() == 1 and alarms.minimum()?.key == Time { hour: 7, minute: 30 }
 }
 
-// A claim can't say this, since a KeyedMap calls a stored function.
 test "no call allocates, if the keys own no memory" {
   var map = KeyedMap<i8, u8>.new(8, shifted)
   allocated = sim.bytes_allocated(() => {
