@@ -94,7 +94,8 @@ These hold at every width, for every set of keys.
 - `size` is the number of keys that have a value, and `is_empty()` says whether there are any.
 - Inserting a new key and then removing it restores every key's value, the size, and the answer of
   each search.
-- A call refuses a key exactly when it's out of range, and then changes nothing.
+- A call refuses a key exactly when it's out of range, and then changes nothing. A `VebMap`'s
+  refusal names that key and the largest one allowed.
 - No call panics, given a width of 0 to 28.
 - A `VebMap`'s lookup, insertion, deletion and four searches always end, and never allocate.
 
@@ -119,7 +120,7 @@ and values are Texts.
   single calls on sparse and crowded maps of 6 to 28 bits, and allows a fixed amount for each
   doubling of the width. Another test counts the calls between the levels that a summary is built
   from, as trees of one to four of them fill and empty, and allows at most six for each.
-- **The key and the range that an `OutOfRange` reports.**
+- **The key and the range that a `KeyedMap`'s `OutOfRange` reports.** It passes on a `VebMap`'s.
 
 Both kinds of map are also compared with a plain sorted list in random runs, at widths of up to 25
 bits, and a script fills the widest map with all of its keys. Another adds the package to new

@@ -5,11 +5,12 @@
 must not panic
 
 import ./keyed { KeyedMap }
-import ./veb { VebMap, Width }
+import ./veb { OutOfRange, VebMap, Width }
 
 // `get` returns a place, so it can't have claims of its own.
 pub fn look_up(map: VebMap<Text>, key: Int) -> read Text? {
   claim fails == not map.accepts(key)
+  claim if fails OutOfRange(refusal) { refusal == map.refusal_of(key) }
   claim if succeeds { result == map.value_at(key) }
   claim terminates
   claim never allocates

@@ -61,6 +61,7 @@ pub fn VebMap.is_empty(self) -> Bool {
 
 pub inline fn VebMap.has(self, key: Int) -> Bool fails OutOfRange {
   claim fails == not @accepts(key)
+  claim if fails OutOfRange(refusal) { refusal == @refusal_of(key) }
   claim if succeeds { result == @is_used(key) }
   claim terminates
   claim never allocates
@@ -80,6 +81,7 @@ pub fn VebMap.get(self, key: Int) -> edit V? fails OutOfRange {
 // Stores a value, and returns the one that it replaced, if there was one.
 pub inline fn VebMap.insert(edit self, key: Int, take value: V) -> ignorable V? fails OutOfRange {
   claim fails == not @accepts(key)
+  claim if fails OutOfRange(refusal) { refusal == @refusal_of(key) }
   claim if fails { identical(self, old self) }
   claim if succeeds { identical(result, (old self).value_at(key)) }
   claim if succeeds { identical(@value_at(key), some(old value)) }
@@ -99,6 +101,7 @@ pub inline fn VebMap.insert(edit self, key: Int, take value: V) -> ignorable V? 
 // Deletes a key, and returns its value if it had one.
 pub inline fn VebMap.remove(edit self, key: Int) -> ignorable V? fails OutOfRange {
   claim fails == not @accepts(key)
+  claim if fails OutOfRange(refusal) { refusal == @refusal_of(key) }
   claim if fails { identical(self, old self) }
   claim if succeeds { identical(result, (old self).value_at(key)) }
   claim @value_at(key) is none
@@ -146,6 +149,7 @@ const prefetch_distance = 3
 // The nearest entry that's strictly above a key, which needn't be in the map.
 pub inline fn VebMap.successor(self, key: Int) -> Entry<Int, V>? fails OutOfRange {
   claim fails == not @accepts(key)
+  claim if fails OutOfRange(refusal) { refusal == @refusal_of(key) }
   claim if succeeds and result is some(entry) { @has_entry(entry) and key < entry.key }
   claim every other: Int {
     if succeeds and @is_used(other) and key < other { result is some(entry) and entry.key <= other }
@@ -162,6 +166,7 @@ pub inline fn VebMap.successor(self, key: Int) -> Entry<Int, V>? fails OutOfRang
 // The nearest entry that's strictly below a key, which needn't be in the map.
 pub inline fn VebMap.predecessor(self, key: Int) -> Entry<Int, V>? fails OutOfRange {
   claim fails == not @accepts(key)
+  claim if fails OutOfRange(refusal) { refusal == @refusal_of(key) }
   claim if succeeds and result is some(entry) { @has_entry(entry) and entry.key < key }
   claim every other: Int {
     if succeeds and @is_used(other) and other < key { result is some(entry) and other <= entry.key }
@@ -198,6 +203,10 @@ inline fn VebMap.check_range(self, key: Int) fails OutOfRange {
 // The claims above are written in terms of these definitions, which are never compiled.
 
 pub spec fn VebMap.accepts(self, key: Int) -> Bool { 0 <= key < 1 << @width }
+
+pub spec fn VebMap.refusal_of(self, key: Int) -> OutOfRange {
+  OutOfRange { key, max_key: (1 << @width) - 1 }
+}
 
 pub spec fn VebMap.value_at(self, key: Int) -> V? {
   if @accepts(key) { @slots[key] } else { none }
