@@ -117,7 +117,7 @@ and values are Texts.
 
 ## What's only tested
 - **That the steps are bounded by the logarithm of the width.** test/steps.stet counts the work of
-  single calls on sparse and crowded maps of 6 to 28 bits, and allows a fixed amount for each
+  single calls on empty, sparse and crowded maps of 6 to 28 bits, and allows a fixed amount for each
   doubling of the width. Another test counts the calls between the levels that a summary is built
   from, as trees of one to four of them fill and empty, and allows at most six for each.
 - **The key and the range that a `KeyedMap`'s `OutOfRange` reports.** It passes on a `VebMap`'s.

@@ -9,12 +9,25 @@ import json { Json }
 // A pass of a loop is 8 units, so there's no room in this to scan the 64 words of a block.
 const work_per_doubling = 70
 
-// One word, one block, and the widest map for each kind of summary.
-const widths = [6, 12, 18, 24, 28]
+// One word, one block, and a map for each kind of summary.
+const widths = [6, 12, 18, 24, 25]
 
-// With only its two ends filled, a map's searches have to cross all of it. A crowd of keys in its
-// first quarter shows a call that slows down as the map fills.
-const crowds = [0, 5000]
+// These are the code that fills a map, whose largest key is TOP. Calls try 0, TOP / 2 and TOP.
+
+// The first key arrives, and the searches find nothing.
+const no_keys = "0"
+
+// The only key leaves.
+const one_key = "map.insert(TOP / 2, true)"
+
+// The searches have to cross the whole map.
+const two_ends = "for key in [0, TOP] \{ map.insert(key, true) }"
+
+// A key leaves from between two others.
+const three_keys = "for key in [0, TOP / 2, TOP] \{ map.insert(key, true) }"
+
+// A crowd of keys in the first quarter shows a call that slows down as the map fills.
+const crowd = "{two_ends}; for i in 0..5000 \{ map.insert(i * 7919 % TOP / 4, true) }"
 
 const calls_with_key = [
   "has(KEY)", "get(KEY)", "insert(KEY, false)", "remove(KEY)", "successor(KEY)", "predecessor(KEY)",
@@ -39,10 +52,9 @@ fn count(lines: [Text]) -> Report {
 fn doublings(width: Int) -> Int { 64 - u64(width - 1).leading_zeros() }
 
 // `new_map` is the code that makes an empty map of Bools.
-fn check_calls(new_map: Str, width: Int, crowd: Int) {
+fn check_calls(new_map: Str, width: Int, filling: Str) {
   top = (1 << width) - 1
-  setup = "var map = {new_map}; map.insert(0, true); map.insert({top}, true); "
-    + "for i in 0..{crowd} \{ map.insert(i * 7919 % {top} / 4, true) }"
+  setup = "var map = {new_map}; {filling.replace("TOP", "{top}")}"
 
   // A line's work includes the setup's, and the first one, which calls nothing, shows how much.
   var lines: List<Text> = [
@@ -74,10 +86,13 @@ fn check_calls(new_map: Str, width: Int, crowd: Int) {
 }
 
 fn main() {
-  for crowd in crowds {
-    for width in widths { check_calls("VebMap<Bool>.new({width})", width, crowd) }
+  for filling in [no_keys, one_key, two_ends, three_keys, crowd] {
+    for width in widths { check_calls("VebMap<Bool>.new({width})", width, filling) }
 
     // A KeyedMap passes each call on to a VebMap, so one width shows what it adds.
-    check_calls("KeyedMap<Int, Bool>.new(18, same)", 18, crowd)
+    check_calls("KeyedMap<Int, Bool>.new(18, same)", 18, filling)
   }
+
+  // The widest map takes seconds to make, so it gets fewer fillings.
+  for filling in [two_ends, crowd] { check_calls("VebMap<Bool>.new(28)", 28, filling) }
 }
