@@ -35,13 +35,17 @@ fn main() {
 | `size`, `is_empty()`, `width`, `max_key()` | Describe the map. |
 
 Every call that takes a key fails with `OutOfRange` if the key is below 0 or above `max_key()`.
+A refused `insert` drops its value. If you can't afford to lose it, check the key first.
 
 ## Other types of key
 A `KeyedMap` takes a conversion that gives smaller keys smaller integers, and different keys
-different ones. It can't check that, and treats two keys that share an integer as the same key. It
-has the calls in the table from `insert` to `predecessor`, and `size()` and `is_empty()`. Its
-searches return a `KeyedEntry`, which borrows the key too. To keep a key such as a Text after you
-change the map, write `key = copy entry.key` first.
+different ones. It can't check that, and treats two keys that share an integer as the same key, so
+the later replaces the earlier. It has the calls in the table from `insert` to `predecessor`, and
+`size()` and `is_empty()`. To check a key first, compare its integer with `max_int()`, the largest
+that the map's `width()` allows.
+
+Its searches return a `KeyedEntry`, which borrows the key too. To keep a key such as a Text after
+you change the map, write `key = copy entry.key` first.
 
 ```stet
 import local/veb/keyed { KeyedMap }

@@ -19,11 +19,22 @@ type Stored<K: Owned, V: Owned> { key: K, value: V }
 // Makes an empty map. `to_int` has to give smaller keys smaller integers. The map knows a key only
 // by its integer, so it treats two keys that share one as the same key.
 pub fn KeyedMap.new(width: Width, take to_int: fn(K) -> Int) -> KeyedMap<K, V> {
+  claim result.width() == width
   claim every key: K { result.number_of(key) == to_int(key) }
   claim every key: K { result.accepts(key) == (0 <= to_int(key) < 1 << width) }
   claim result.is_valid() and result.size() == 0 and every key: K { not result.is_used(key) }
 
   KeyedMap { to_int, entries: VebMap<Stored<K, V>>.new(width) }
+}
+
+pub fn KeyedMap.width(self) -> Width { @entries.width }
+
+// The largest integer that a key may have.
+pub fn KeyedMap.max_int(self) -> Int {
+  claim result == (1 << @width()) - 1
+  claim every key: K { @accepts(key) == (0 <= @number_of(key) <= result) }
+
+  @entries.max_key()
 }
 
 pub fn KeyedMap.size(self) -> Size { @entries.size }

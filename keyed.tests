@@ -112,6 +112,12 @@ test "a key whose integer is out of range is refused, and nothing changes" {
   expect map.entries == before
 }
 
+test "a map reports its width and its largest integer" {
+  (width, max_int) = each((0, 0), (7, 127), (20, 1_048_575))
+  map = KeyedMap<i8, u8>.new(width, shifted)
+  expect map.width() == width and map.max_int() == max_int
+}
+
 fn hour_of_day(time: Time) -> Int { time.hour }
 
 test "two keys that share an integer are the same key" {

@@ -52,6 +52,24 @@ test "a key that's out of range is refused, and nothing changes" {
   expect map == before
 }
 
+port Seats {
+  release(number: Int)
+}
+
+unique type Hold { number: Int } cleanup Seats.release(number)
+
+type FakeSeats { released: List<Int> = [] }
+
+FakeSeats is Seats {
+  fn release(edit self, number: Int) { @released.push(number) }
+}
+
+test "a refused insertion drops its value" with Seats = FakeSeats {} {
+  var holds = VebMap<Hold>.new(4)
+  expect holds.insert(16, Hold { number: 16 }) fails OutOfRange { .. }
+  expect Seats.released == [16]
+}
+
 expect "{OutOfRange { key: 16, max_key: 15 }}" == "key 16 is outside the map's range of 0 to 15"
 expect Width.of(-1) is none and Width.of(28) == 28 and Width.of(29) is none
 expect max_width <= KeyTree.max_width
