@@ -144,6 +144,36 @@ pub inline fn KeyedMap.predecessor(self, key: K) -> KeyedEntry<K, V>? fails OutO
   with_own_key(try @entries.predecessor(@to_int(key)))
 }
 
+// A range's ends are borrowed, so they needn't be copyable, and passing one never allocates.
+
+pub inline fn KeyedMap.first_in(self, low: read K?, high: read K?) -> KeyedEntry<K, V>?
+    fails OutOfRange {
+  from self
+
+  with_own_key(try @entries.first_in(@convert_end(low), @convert_end(high)))
+}
+
+pub inline fn KeyedMap.last_in(self, low: read K?, high: read K?) -> KeyedEntry<K, V>?
+    fails OutOfRange {
+  from self
+
+  with_own_key(try @entries.last_in(@convert_end(low), @convert_end(high)))
+}
+
+pub inline fn KeyedMap.at_or_above(self, key: K) -> KeyedEntry<K, V>? fails OutOfRange {
+  from self
+
+  with_own_key(try @entries.at_or_above(@to_int(key)))
+}
+
+pub inline fn KeyedMap.at_or_below(self, key: K) -> KeyedEntry<K, V>? fails OutOfRange {
+  from self
+
+  with_own_key(try @entries.at_or_below(@to_int(key)))
+}
+
+inline fn KeyedMap.convert_end(self, end: read K?) -> Int? { @to_int(try end) }
+
 fn with_own_key<K: Owned, V: Owned>(entry: Entry<Int, Stored<K, V>>) -> KeyedEntry<K, V> {
   KeyedEntry { key: entry.value.key, value: entry.value.value }
 }

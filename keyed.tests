@@ -29,6 +29,18 @@ fn Both.expect_same_answers(self, key: K) {
   expect as_pair(@map.minimum()) == @pairs.first() and as_pair(@map.maximum()) == @pairs.last()
   expect as_pair(@map.successor(key)) == @pairs.first_where(pair => pair.0 > key)
   expect as_pair(@map.predecessor(key)) == @pairs.last_where(pair => pair.0 < key)
+  expect as_pair(@map.at_or_above(key)) == @pairs.first_where(pair => pair.0 >= key)
+  expect as_pair(@map.at_or_below(key)) == @pairs.last_where(pair => pair.0 <= key)
+}
+
+fn Both.expect_same_range(self, low: K?, high: K?) {
+  inside = @pairs.filter(pair => is_between(pair.0, low, high))
+  expect as_pair(@map.first_in(low, high)) == inside.first()
+  expect as_pair(@map.last_in(low, high)) == inside.last()
+}
+
+fn is_between<K: Ordered>(key: K, low: K?, high: K?) -> Bool {
+  not (low is some(end) and key < end) and not (high is some(end) and key > end)
 }
 
 fn Both.listed_value(self, key: K) -> u8? { @pairs.first_where(pair => pair.0 == key)?.1 }
@@ -39,7 +51,12 @@ fn as_pair<K: Owned + Copy>(entry: KeyedEntry<K, u8>?) -> (K, u8)? {
 
 type Step = insert(i8, u8) | remove(i8) | change_in_place(i8, u8)
 
-test "signed keys give a sorted list's answers" (steps: List<Step>, probe: i8) {
+test "signed keys give a sorted list's answers" (
+  steps: List<Step>,
+  probe: i8,
+  low: i8?,
+  high: i8?,
+) {
   var both = Both { map: KeyedMap<i8, u8>.new(8, shifted) }
   for step in steps {
     match step {
@@ -49,6 +66,7 @@ test "signed keys give a sorted list's answers" (steps: List<Step>, probe: i8) {
     }
 
     both.expect_same_answers(probe)
+    both.expect_same_range(low, high)
   }
 }
 

@@ -180,6 +180,51 @@ pub inline fn VebMap.predecessor(self, key: Int) -> Entry<Int, V>? fails OutOfRa
   @entry_at(try @keys.predecessor(key))
 }
 
+// A range includes both of its ends, and an end that's none is open. If the low end is above the
+// high end, the range is empty.
+
+// The entry with the smallest key in a range.
+pub inline fn VebMap.first_in(self, low: Int?, high: Int?) -> Entry<Int, V>? fails OutOfRange {
+  @entry_at(try @first_key_in(@span_of(low, high)))
+}
+
+// The entry with the largest key in a range.
+pub inline fn VebMap.last_in(self, low: Int?, high: Int?) -> Entry<Int, V>? fails OutOfRange {
+  @entry_at(try @last_key_in(@span_of(low, high)))
+}
+
+pub inline fn VebMap.at_or_above(self, key: Int) -> Entry<Int, V>? fails OutOfRange {
+  @first_in(key, none)
+}
+
+pub inline fn VebMap.at_or_below(self, key: Int) -> Entry<Int, V>? fails OutOfRange {
+  @last_in(none, key)
+}
+
+// A range whose ends have been checked, and whose open ends have been filled in.
+type Span { low: Int, high: Int }
+
+inline fn VebMap.span_of(self, low: Int?, high: Int?) -> Span fails OutOfRange {
+  span = Span { low: low else 0, high: high else @max_key() }
+  @check_range(span.low)
+  @check_range(span.high)
+  span
+}
+
+inline fn VebMap.first_key_in(self, span: Span) -> Int? {
+  if span.low > span.high { return none }
+
+  key = if @keys.has(span.low) { span.low } else { try @keys.successor(span.low) }
+  if key <= span.high { key } else { none }
+}
+
+inline fn VebMap.last_key_in(self, span: Span) -> Int? {
+  if span.low > span.high { return none }
+
+  key = if @keys.has(span.high) { span.high } else { try @keys.predecessor(span.high) }
+  if span.low <= key { key } else { none }
+}
+
 // The tree's bits are far smaller than the slots, and so likelier to be in the cache. Branching on
 // them lets the processor carry on while the slot is still being loaded.
 inline fn VebMap.is_filled(self, key: Int) -> Bool {

@@ -34,6 +34,8 @@ fn Both.expect_same_answers(self, key: Int) {
   expect as_pair(@map.maximum()) == @pairs.last()
   expect as_pair(@map.successor(key)) == @pairs.first_where(pair => pair.0 > key)
   expect as_pair(@map.predecessor(key)) == @pairs.last_where(pair => pair.0 < key)
+  expect as_pair(@map.at_or_above(key)) == @pairs.first_where(pair => pair.0 >= key)
+  expect as_pair(@map.at_or_below(key)) == @pairs.last_where(pair => pair.0 <= key)
 }
 
 fn Both.expect_same_walks(self) {
@@ -50,6 +52,16 @@ fn Both.expect_same_walks(self) {
   }
 
   expect upward == @pairs and downward == @pairs.reversed()
+}
+
+fn Both.expect_same_range(self, low: Int?, high: Int?) {
+  inside = @pairs.filter(pair => is_between(pair.0, low, high))
+  expect as_pair(@map.first_in(low, high)) == inside.first()
+  expect as_pair(@map.last_in(low, high)) == inside.last()
+}
+
+fn is_between(key: Int, low: Int?, high: Int?) -> Bool {
+  not (low is some(end) and key < end) and not (high is some(end) and key > end)
 }
 
 fn value_in(pairs: [Pair], key: Int) -> u8? { pairs.first_where(pair => pair.0 == key)?.1 }
@@ -128,5 +140,41 @@ test "a map that's drained from its ends as it fills gives a sorted list's answe
     }
 
     both.expect_same_answers(key)
+  }
+}
+
+test "every range of every 2-bit map holds what a sorted list does" {
+  var both = Both.new(2)
+  keys = each(0..16)
+  for key in 0..4 {
+    if (keys >> key) & 1 == 1 { both.insert(key, u8(key + 10)) }
+  }
+
+  ends: List<Int?> = [none, 0, 1, 2, 3]
+  for low in ends {
+    for high in ends { both.expect_same_range(low, high) }
+  }
+}
+
+// A key that differs from a stored one in some number of low bits, which is often none.
+fn Both.nearby_key(self, edit rng: random.Rng) -> Int {
+  (rng.choice(@pairs)?.0 else 0) ^ rng.below(1 << rng.below(@map.width + 1))
+}
+
+fn Both.random_end(self, edit rng: random.Rng) -> Int? {
+  if rng.chance(0.1) { none } else { @nearby_key(edit rng) }
+}
+
+test "a long run of calls on ranges gives a sorted list's answers" {
+  set_time_limit(120s)
+  width = each(0, 1, 6, 7, 12, 13, 18, 19, 24, 25)
+  var both = Both.new(width), rng = random.new(width)
+  for _ in 0..500 {
+    for key in [both.nearby_key(edit rng), rng.below(1 << width)] {
+      both.insert(key, u8(rng.below(256)))
+    }
+
+    (low, high) = (both.random_end(edit rng), both.random_end(edit rng))
+    both.expect_same_range(low, high)
   }
 }

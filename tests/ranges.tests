@@ -1,0 +1,86 @@
+// Examples of ranges, as the package's users see them.
+
+import veb { Entry, OutOfRange, VebMap }
+import veb/keyed { KeyedMap }
+
+fn five_letters() -> VebMap<Text> {
+  var map = VebMap<Text>.new(8)
+  for (key, letter) in [(0, "a"), (63, "b"), (64, "c"), (200, "d"), (255, "e")] {
+    map.insert(key, letter)
+  }
+
+  map
+}
+
+fn shown(entry: Entry<Int, Text>?) -> Text {
+  entry.map(found => "{found.key}: {found.value}") else "none"
+}
+
+test "a search includes both ends of its range" {
+  map = five_letters()
+  expect shown(map.at_or_above(64)) == "64: c"
+  expect shown(map.at_or_above(65)) == "200: d"
+  expect shown(map.at_or_above(255)) == "255: e"
+  expect shown(map.at_or_below(0)) == "0: a"
+  expect shown(map.at_or_below(199)) == "64: c"
+  expect shown(map.last_in(1, 200)) == "200: d"
+  expect map.first_in(65, 199) is none and map.last_in(65, 199) is none
+}
+
+// These are a low end, a high end and the one that's named, for a map whose largest key is 255.
+const refused_ranges: List<(Int?, Int?, Int)> = [
+  (63, 256, 256),
+  (-1, 300, -1),
+  (300, 5, 300),
+  (5, -1, -1),
+  (300, -1, 300),
+  (256, none, 256),
+  (none, -1, -1),
+  (Int.min_value(), Int.max_value(), Int.min_value()),
+  (0, Int.max_value(), Int.max_value()),
+]
+
+test "an end that's outside the map is refused, the low one first, and nothing changes" {
+  (low, high, key) = each(refused_ranges)
+  map = five_letters()
+  expect map.first_in(low, high) fails OutOfRange { key, max_key: 255 }
+  expect map.last_in(low, high) fails OutOfRange { key, max_key: 255 }
+  expect map.at_or_above(key) fails OutOfRange { key, max_key: 255 }
+  expect map.at_or_below(key) fails OutOfRange { key, max_key: 255 }
+}
+
+fn same(key: Int) -> Int { key }
+
+test "a KeyedMap refuses the same ends" {
+  (low, high, key) = each(refused_ranges)
+  var map = KeyedMap<Int, Text>.new(8, same)
+  map.insert(64, "c")
+  expect map.first_in(low, high) fails OutOfRange { key, max_key: 255 }
+  expect map.last_in(low, high) fails OutOfRange { key, max_key: 255 }
+  expect map.at_or_above(key) fails OutOfRange { key, max_key: 255 }
+  expect map.at_or_below(key) fails OutOfRange { key, max_key: 255 }
+}
+
+unique type Badge { floor: Int, owner: Text }
+
+fn floor_of(badge: Badge) -> Int { badge.floor }
+
+// A key and a value that can't be copied, on each of the floors 1 to 5.
+fn badges() -> KeyedMap<Badge, Badge> {
+  var map = KeyedMap<Badge, Badge>.new(4, floor_of)
+  for floor in 1..=5 {
+    _ = map.insert(Badge { floor, owner: "key {floor}" }, Badge { floor, owner: "value {floor}" })
+  }
+
+  map
+}
+
+test "ends are only borrowed and compared by their integers, and nothing has to be copyable" {
+  map = badges()
+  low = Badge { floor: 2, owner: "low" }
+  high = Badge { floor: 4, owner: "high" }
+  expect map.first_in(low, high)?.key.owner == "key 2"
+    and map.at_or_above(low)?.key.owner == "key 2"
+  expect map.last_in(low, high)?.key.owner == "key 4"
+    and map.at_or_below(high)?.key.owner == "key 4"
+}
