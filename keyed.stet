@@ -2,7 +2,7 @@
 
 pub module
 
-import ./veb { Entry, OutOfRange, VebMap, Width }
+import ./veb { Entry, OutOfRange, VebMap, Walk, Width }
 
 // Its methods are VebMap's. They fail with OutOfRange if a key's integer doesn't fit the width.
 pub type KeyedMap<K: Owned, V: Owned> { to_int: fn(K) -> Int, entries: VebMap<Stored<K, V>> }
@@ -170,6 +170,32 @@ pub inline fn KeyedMap.at_or_below(self, key: K) -> KeyedEntry<K, V>? fails OutO
   from self
 
   with_own_key(try @entries.at_or_below(@to_int(key)))
+}
+
+pub type KeyedWalk<K: Owned, V: Owned> { entries: Walk<Stored<K, V>> }
+
+pub KeyedWalk<K, V> is Iterator {
+  inline fn next(edit self) -> KeyedEntry<K, V>? { with_own_key(try @entries.next()) }
+}
+
+pub inline fn KeyedMap.upward(self) -> KeyedWalk<K, V> { KeyedWalk { entries: @entries.upward() } }
+
+pub inline fn KeyedMap.downward(self) -> KeyedWalk<K, V> {
+  KeyedWalk { entries: @entries.downward() }
+}
+
+pub inline fn KeyedMap.upward_in(self, low: read K?, high: read K?) -> KeyedWalk<K, V>
+    fails OutOfRange {
+  from self
+
+  KeyedWalk { entries: @entries.upward_in(@convert_end(low), @convert_end(high)) }
+}
+
+pub inline fn KeyedMap.downward_in(self, low: read K?, high: read K?) -> KeyedWalk<K, V>
+    fails OutOfRange {
+  from self
+
+  KeyedWalk { entries: @entries.downward_in(@convert_end(low), @convert_end(high)) }
 }
 
 inline fn KeyedMap.convert_end(self, end: read K?) -> Int? { @to_int(try end) }

@@ -37,6 +37,12 @@ fn Both.expect_same_range(self, low: K?, high: K?) {
   inside = @pairs.filter(pair => is_between(pair.0, low, high))
   expect as_pair(@map.first_in(low, high)) == inside.first()
   expect as_pair(@map.last_in(low, high)) == inside.last()
+  expect @map.upward_in(low, high).map(pair_of) == inside
+  expect @map.downward_in(low, high).map(pair_of) == inside.reversed()
+}
+
+fn Both.expect_same_walks(self) {
+  expect @map.upward().map(pair_of) == @pairs and @map.downward().map(pair_of) == @pairs.reversed()
 }
 
 fn is_between<K: Ordered>(key: K, low: K?, high: K?) -> Bool {
@@ -45,8 +51,10 @@ fn is_between<K: Ordered>(key: K, low: K?, high: K?) -> Bool {
 
 fn Both.listed_value(self, key: K) -> u8? { @pairs.first_where(pair => pair.0 == key)?.1 }
 
-fn as_pair<K: Owned + Copy>(entry: KeyedEntry<K, u8>?) -> (K, u8)? {
-  entry.map(found => (copy found.key, copy found.value))
+fn as_pair<K: Owned + Copy>(entry: KeyedEntry<K, u8>?) -> (K, u8)? { entry.map(pair_of) }
+
+fn pair_of<K: Owned + Copy>(entry: KeyedEntry<K, u8>) -> (K, u8) {
+  (copy entry.key, copy entry.value)
 }
 
 type Step = insert(i8, u8) | remove(i8) | change_in_place(i8, u8)
@@ -68,6 +76,8 @@ test "signed keys give a sorted list's answers" (
     both.expect_same_answers(probe)
     both.expect_same_range(low, high)
   }
+
+  both.expect_same_walks()
 }
 
 // Puts key 0 in the middle of the map's range.

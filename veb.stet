@@ -201,8 +201,41 @@ pub inline fn VebMap.at_or_below(self, key: Int) -> Entry<Int, V>? fails OutOfRa
   @last_in(none, key)
 }
 
+// The entries of a range, for a `for` loop. It borrows the map, and looks for each entry only when
+// it's asked for.
+pub type Walk<V: Owned> { map: read VebMap<V>, rest: Span, is_upward: Bool }
+
+pub Walk<V> is Iterator {
+  inline fn next(edit self) -> Entry<Int, V>? {
+    key = try if @is_upward { @map.first_key_in(@rest) } else { @map.last_key_in(@rest) }
+    if @is_upward { @rest.low = key + 1 } else { @rest.high = key - 1 }
+    @map.entry_at(key)
+  }
+}
+
+// Walks the whole map, from its smallest key.
+pub inline fn VebMap.upward(self) -> Walk<V> {
+  Walk { map: self, rest: @whole_span(), is_upward: true }
+}
+
+// Walks the whole map, from its largest key.
+pub inline fn VebMap.downward(self) -> Walk<V> {
+  Walk { map: self, rest: @whole_span(), is_upward: false }
+}
+
+pub inline fn VebMap.upward_in(self, low: Int?, high: Int?) -> Walk<V> fails OutOfRange {
+  Walk { map: self, rest: @span_of(low, high), is_upward: true }
+}
+
+// The low end comes first here too, though the walk starts from the high one.
+pub inline fn VebMap.downward_in(self, low: Int?, high: Int?) -> Walk<V> fails OutOfRange {
+  Walk { map: self, rest: @span_of(low, high), is_upward: false }
+}
+
 // A range whose ends have been checked, and whose open ends have been filled in.
 type Span { low: Int, high: Int }
+
+inline fn VebMap.whole_span(self) -> Span { Span { low: 0, high: @max_key() } }
 
 inline fn VebMap.span_of(self, low: Int?, high: Int?) -> Span fails OutOfRange {
   span = Span { low: low else 0, high: high else @max_key() }

@@ -1,6 +1,6 @@
 // Examples of ranges, as the package's users see them.
 
-import veb { Entry, OutOfRange, VebMap }
+import veb { Entry, OutOfRange, VebMap, Walk }
 import veb/keyed { KeyedMap }
 
 fn five_letters() -> VebMap<Text> {
@@ -27,6 +27,43 @@ test "a search includes both ends of its range" {
   expect map.first_in(65, 199) is none and map.last_in(65, 199) is none
 }
 
+fn keys_of(take walk: Walk<Text>) -> List<Int> { (take walk).map(entry => entry.key) }
+
+test "a walk meets each entry of its range once, in order" {
+  map = five_letters()
+  expect keys_of(map.upward_in(63, 200)) == [63, 64, 200]
+  expect keys_of(map.downward_in(63, 200)) == [200, 64, 63]
+  expect keys_of(map.downward_in(none, 63)) == [63, 0]
+  expect keys_of(map.upward_in(200, none)) == [200, 255]
+  expect keys_of(map.upward_in(64, 64)) == [64] and keys_of(map.downward_in(64, 64)) == [64]
+}
+
+test "a range whose low end is above its high end is empty" {
+  map = five_letters()
+  expect keys_of(map.upward_in(200, 63)) == [] and keys_of(map.downward_in(200, 63)) == []
+}
+
+test "a walk can stop at any point, and one that has ended stays ended" {
+  map = five_letters()
+  var letters = ""
+  for entry in map.downward() {
+    if entry.key < 64 { break }
+    letters.add(entry.value)
+  }
+
+  expect letters == "edc"
+
+  var walk = if each(true, false) { map.upward_in(255, none) } else { map.downward_in(none, 0) }
+  expect walk.next() is not none
+  expect walk.next() is none and walk.next() is none
+}
+
+test "a 0-bit map has a range of one key" {
+  var map = VebMap<Text>.new(0)
+  map.insert(0, "a")
+  expect keys_of(map.upward()) == [0] and keys_of(map.downward()) == [0]
+}
+
 // These are a low end, a high end and the one that's named, for a map whose largest key is 255.
 const refused_ranges: List<(Int?, Int?, Int)> = [
   (63, 256, 256),
@@ -45,6 +82,8 @@ test "an end that's outside the map is refused, the low one first, and nothing c
   map = five_letters()
   expect map.first_in(low, high) fails OutOfRange { key, max_key: 255 }
   expect map.last_in(low, high) fails OutOfRange { key, max_key: 255 }
+  expect map.upward_in(low, high) fails OutOfRange { key, max_key: 255 }
+  expect map.downward_in(low, high) fails OutOfRange { key, max_key: 255 }
   expect map.at_or_above(key) fails OutOfRange { key, max_key: 255 }
   expect map.at_or_below(key) fails OutOfRange { key, max_key: 255 }
 }
@@ -57,6 +96,8 @@ test "a KeyedMap refuses the same ends" {
   map.insert(64, "c")
   expect map.first_in(low, high) fails OutOfRange { key, max_key: 255 }
   expect map.last_in(low, high) fails OutOfRange { key, max_key: 255 }
+  expect map.upward_in(low, high) fails OutOfRange { key, max_key: 255 }
+  expect map.downward_in(low, high) fails OutOfRange { key, max_key: 255 }
   expect map.at_or_above(key) fails OutOfRange { key, max_key: 255 }
   expect map.at_or_below(key) fails OutOfRange { key, max_key: 255 }
 }
@@ -83,4 +124,7 @@ test "ends are only borrowed and compared by their integers, and nothing has to 
     and map.at_or_above(low)?.key.owner == "key 2"
   expect map.last_in(low, high)?.key.owner == "key 4"
     and map.at_or_below(high)?.key.owner == "key 4"
+  expect map.upward_in(low, high).map(entry => copy entry.value.owner)
+    == ["value 2", "value 3", "value 4"]
+  expect map.downward().map(entry => entry.key.floor) == [5, 4, 3, 2, 1]
 }

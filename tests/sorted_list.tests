@@ -52,12 +52,15 @@ fn Both.expect_same_walks(self) {
   }
 
   expect upward == @pairs and downward == @pairs.reversed()
+  expect @map.upward().map(pair_of) == @pairs and @map.downward().map(pair_of) == @pairs.reversed()
 }
 
 fn Both.expect_same_range(self, low: Int?, high: Int?) {
   inside = @pairs.filter(pair => is_between(pair.0, low, high))
   expect as_pair(@map.first_in(low, high)) == inside.first()
   expect as_pair(@map.last_in(low, high)) == inside.last()
+  expect @map.upward_in(low, high).map(pair_of) == inside
+  expect @map.downward_in(low, high).map(pair_of) == inside.reversed()
 }
 
 fn is_between(key: Int, low: Int?, high: Int?) -> Bool {
@@ -66,7 +69,9 @@ fn is_between(key: Int, low: Int?, high: Int?) -> Bool {
 
 fn value_in(pairs: [Pair], key: Int) -> u8? { pairs.first_where(pair => pair.0 == key)?.1 }
 
-fn as_pair(entry: Entry<Int, u8>?) -> Pair? { entry.map(found => (found.key, copy found.value)) }
+fn as_pair(entry: Entry<Int, u8>?) -> Pair? { entry.map(pair_of) }
+
+fn pair_of(entry: Entry<Int, u8>) -> Pair { (entry.key, copy entry.value) }
 
 // Keys on each side of the edges of words and blocks. There are few, so steps often share one.
 const edge_keys = [0, 1, 63, 64, 4095, 4096, 4097, 8191, 8192, 16_383]
