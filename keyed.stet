@@ -2,7 +2,7 @@
 
 pub module
 
-import ./veb { Entry, OutOfRange, VebMap, Walk, Width }
+import ./veb { Entry, OutOfRange, TakenEntry, VebMap, Walk, Width }
 
 // Its methods are VebMap's. They fail with OutOfRange if a key's integer doesn't fit the width.
 pub type KeyedMap<K: Owned, V: Owned> { to_int: fn(K) -> Int, entries: VebMap<Stored<K, V>> }
@@ -198,10 +198,35 @@ pub inline fn KeyedMap.downward_in(self, low: read K?, high: read K?) -> KeyedWa
   KeyedWalk { entries: @entries.downward_in(@convert_end(low), @convert_end(high)) }
 }
 
+pub inline fn KeyedMap.take_first_in(edit self, low: read K?, high: read K?) -> TakenEntry<K, V>?
+    fails OutOfRange {
+  taken_with_own_key(try @entries.take_first_in(@convert_end(low), @convert_end(high)))
+}
+
+pub inline fn KeyedMap.take_last_in(edit self, low: read K?, high: read K?) -> TakenEntry<K, V>?
+    fails OutOfRange {
+  taken_with_own_key(try @entries.take_last_in(@convert_end(low), @convert_end(high)))
+}
+
+pub inline fn KeyedMap.take_minimum(edit self) -> TakenEntry<K, V>? {
+  taken_with_own_key(try @entries.take_minimum())
+}
+
+pub inline fn KeyedMap.take_maximum(edit self) -> TakenEntry<K, V>? {
+  taken_with_own_key(try @entries.take_maximum())
+}
+
 inline fn KeyedMap.convert_end(self, end: read K?) -> Int? { @to_int(try end) }
 
 fn with_own_key<K: Owned, V: Owned>(entry: Entry<Int, Stored<K, V>>) -> KeyedEntry<K, V> {
   KeyedEntry { key: entry.value.key, value: entry.value.value }
+}
+
+fn taken_with_own_key<K: Owned, V: Owned>(
+  take entry: TakenEntry<Int, Stored<K, V>>,
+) -> TakenEntry<K, V> {
+  Stored { key, value } = take entry.value
+  TakenEntry { key, value }
 }
 
 // The claims above are written in terms of these definitions, which are never compiled.

@@ -22,6 +22,27 @@ fn Both.change_in_place(edit self, key: K, mask: u8) {
   if edit @pairs.first_where(pair => pair.0 == key) is some(pair) { pair.1 ^= mask }
 }
 
+fn Both.take_first_in(edit self, low: K?, high: K?) {
+  @expect_taken(@map.take_first_in(low, high), @listed_in(low, high).first())
+}
+
+fn Both.take_last_in(edit self, low: K?, high: K?) {
+  @expect_taken(@map.take_last_in(low, high), @listed_in(low, high).last())
+}
+
+fn Both.take_minimum(edit self) { @expect_taken(@map.take_minimum(), @pairs.first()) }
+
+fn Both.take_maximum(edit self) { @expect_taken(@map.take_maximum(), @pairs.last()) }
+
+fn Both.expect_taken(edit self, taken: TakenEntry<K, u8>?, take listed: (K, u8)?) {
+  expect taken.map(entry => (entry.key, entry.value)) == listed
+  @pairs.retain(pair => pair != listed)
+}
+
+fn Both.listed_in(self, low: K?, high: K?) -> List<(K, u8)> {
+  @pairs.filter(pair => is_between(pair.0, low, high))
+}
+
 fn Both.expect_same_answers(self, key: K) {
   expect @map.size() == @pairs.size and @map.is_empty() == @pairs.is_empty()
   expect @map.has(key) == @pairs.any(pair => pair.0 == key)
@@ -34,7 +55,7 @@ fn Both.expect_same_answers(self, key: K) {
 }
 
 fn Both.expect_same_range(self, low: K?, high: K?) {
-  inside = @pairs.filter(pair => is_between(pair.0, low, high))
+  inside = @listed_in(low, high)
   expect as_pair(@map.first_in(low, high)) == inside.first()
   expect as_pair(@map.last_in(low, high)) == inside.last()
   expect @map.upward_in(low, high).map(pair_of) == inside
@@ -57,7 +78,14 @@ fn pair_of<K: Owned + Copy>(entry: KeyedEntry<K, u8>) -> (K, u8) {
   (copy entry.key, copy entry.value)
 }
 
-type Step = insert(i8, u8) | remove(i8) | change_in_place(i8, u8)
+type Step =
+  | insert(i8, u8)
+  | remove(i8)
+  | change_in_place(i8, u8)
+  | take_first_in(i8?, i8?)
+  | take_last_in(i8?, i8?)
+  | take_minimum
+  | take_maximum
 
 test "signed keys give a sorted list's answers" (
   steps: List<Step>,
@@ -71,6 +99,10 @@ test "signed keys give a sorted list's answers" (
       :insert(key, value) => both.insert(key, value)
       :remove(key) => both.remove(key)
       :change_in_place(key, mask) => both.change_in_place(key, mask)
+      :take_first_in(from, to) => both.take_first_in(from, to)
+      :take_last_in(from, to) => both.take_last_in(from, to)
+      :take_minimum => both.take_minimum()
+      :take_maximum => both.take_maximum()
     }
 
     both.expect_same_answers(probe)

@@ -23,6 +23,9 @@ OutOfRange is Shown {
 // A key and its value, which is borrowed from the map.
 pub data Entry<K, V> { key: K, value: read V }
 
+// A key and its value, which have left the map and are the caller's to keep.
+pub data TakenEntry<K, V> { key: K, value: V }
+
 pub type VebMap<V: Owned> {
   pub readonly width: Width,
   pub readonly size: Size,
@@ -112,9 +115,7 @@ pub inline fn VebMap.remove(edit self, key: Int) -> ignorable V? fails OutOfRang
   @check_range(key)
   if not @is_filled(key) { return none }
 
-  @size -= 1
-  @keys.remove(key)
-  @slots[key].take()
+  @vacate(key)
 }
 
 // The entry with the smallest key.
@@ -232,6 +233,24 @@ pub inline fn VebMap.downward_in(self, low: Int?, high: Int?) -> Walk<V> fails O
   Walk { map: self, rest: @span_of(low, high), is_upward: false }
 }
 
+pub inline fn VebMap.take_first_in(edit self, low: Int?, high: Int?) -> TakenEntry<Int, V>?
+    fails OutOfRange {
+  @take_at(try @first_key_in(@span_of(low, high)))
+}
+
+pub inline fn VebMap.take_last_in(edit self, low: Int?, high: Int?) -> TakenEntry<Int, V>?
+    fails OutOfRange {
+  @take_at(try @last_key_in(@span_of(low, high)))
+}
+
+pub inline fn VebMap.take_minimum(edit self) -> TakenEntry<Int, V>? {
+  if @is_empty() { none } else { @take_at(@keys.minimum()) }
+}
+
+pub inline fn VebMap.take_maximum(edit self) -> TakenEntry<Int, V>? {
+  if @is_empty() { none } else { @take_at(@keys.maximum()) }
+}
+
 // A range whose ends have been checked, and whose open ends have been filled in.
 type Span { low: Int, high: Int }
 
@@ -272,6 +291,21 @@ inline fn VebMap.entry_at(self, key: Int) -> Entry<Int, V> {
 
   value = @slots[key] else panic("every key in the tree has a value")
   Entry { key, value }
+}
+
+inline fn VebMap.take_at(edit self, key: Int) -> TakenEntry<Int, V> {
+  proved require @is_used(key)
+
+  value = @vacate(key) else panic("every key in the tree has a value")
+  TakenEntry { key, value }
+}
+
+inline fn VebMap.vacate(edit self, key: Int) -> V? {
+  proved require @is_used(key)
+
+  @size -= 1
+  @keys.remove(key)
+  @slots[key].take()
 }
 
 inline fn VebMap.check_range(self, key: Int) fails OutOfRange {

@@ -1,6 +1,6 @@
 // Examples of ranges, as the package's users see them.
 
-import veb { Entry, OutOfRange, VebMap, Walk }
+import veb { Entry, OutOfRange, TakenEntry, VebMap, Walk }
 import veb/keyed { KeyedMap }
 
 fn five_letters() -> VebMap<Text> {
@@ -58,6 +58,16 @@ test "a walk can stop at any point, and one that has ended stays ended" {
   expect walk.next() is none and walk.next() is none
 }
 
+test "taking an entry removes just that one" {
+  var map = five_letters()
+  expect map.take_first_in(1, 100) == TakenEntry<Int, Text> { key: 63, value: "b" }
+  expect map.take_first_in(1, 100) == TakenEntry<Int, Text> { key: 64, value: "c" }
+  expect map.take_first_in(1, 100) is none
+  expect map.size == 3 and shown(map.successor(0)) == "200: d"
+  expect map.take_maximum() == TakenEntry<Int, Text> { key: 255, value: "e" }
+  expect map.at_or_above(201) is none
+}
+
 test "a 0-bit map has a range of one key" {
   var map = VebMap<Text>.new(0)
   map.insert(0, "a")
@@ -79,13 +89,16 @@ const refused_ranges: List<(Int?, Int?, Int)> = [
 
 test "an end that's outside the map is refused, the low one first, and nothing changes" {
   (low, high, key) = each(refused_ranges)
-  map = five_letters()
+  var map = five_letters()
   expect map.first_in(low, high) fails OutOfRange { key, max_key: 255 }
   expect map.last_in(low, high) fails OutOfRange { key, max_key: 255 }
   expect map.upward_in(low, high) fails OutOfRange { key, max_key: 255 }
   expect map.downward_in(low, high) fails OutOfRange { key, max_key: 255 }
+  expect map.take_first_in(low, high) fails OutOfRange { key, max_key: 255 }
+  expect map.take_last_in(low, high) fails OutOfRange { key, max_key: 255 }
   expect map.at_or_above(key) fails OutOfRange { key, max_key: 255 }
   expect map.at_or_below(key) fails OutOfRange { key, max_key: 255 }
+  expect map.size == 5 and keys_of(map.upward()) == [0, 63, 64, 200, 255]
 }
 
 fn same(key: Int) -> Int { key }
@@ -98,8 +111,11 @@ test "a KeyedMap refuses the same ends" {
   expect map.last_in(low, high) fails OutOfRange { key, max_key: 255 }
   expect map.upward_in(low, high) fails OutOfRange { key, max_key: 255 }
   expect map.downward_in(low, high) fails OutOfRange { key, max_key: 255 }
+  expect map.take_first_in(low, high) fails OutOfRange { key, max_key: 255 }
+  expect map.take_last_in(low, high) fails OutOfRange { key, max_key: 255 }
   expect map.at_or_above(key) fails OutOfRange { key, max_key: 255 }
   expect map.at_or_below(key) fails OutOfRange { key, max_key: 255 }
+  expect map.size() == 1 and map.get(64) == "c"
 }
 
 unique type Badge { floor: Int, owner: Text }
@@ -127,4 +143,18 @@ test "ends are only borrowed and compared by their integers, and nothing has to 
   expect map.upward_in(low, high).map(entry => copy entry.value.owner)
     == ["value 2", "value 3", "value 4"]
   expect map.downward().map(entry => entry.key.floor) == [5, 4, 3, 2, 1]
+}
+
+test "a taken entry has the key that was stored, and outlives the map" {
+  var map = badges()
+  end = Badge { floor: 2, owner: "end" }
+  taken = [
+    try map.take_first_in(end, none),
+    try map.take_last_in(none, end),
+    try map.take_minimum(),
+    try map.take_maximum(),
+  ]
+  _ = take map
+  expect taken.map(entry => "{entry.key.owner}, {entry.value.owner}")
+    == ["key 2, value 2", "key 1, value 1", "key 3, value 3", "key 5, value 5"]
 }

@@ -1,7 +1,7 @@
 // Compares the map, as its users see it, with a plain sorted list of entries.
 
 import random
-import veb { Entry, VebMap, Width }
+import veb { Entry, TakenEntry, VebMap, Width }
 
 type Pair = (Int, u8)
 
@@ -24,6 +24,27 @@ fn Both.remove(edit self, key: Int) {
 fn Both.change_in_place(edit self, key: Int, mask: u8) {
   if edit @map.get(key) is some(value) { value ^= mask }
   if edit @pairs.first_where(pair => pair.0 == key) is some(pair) { pair.1 ^= mask }
+}
+
+fn Both.take_first_in(edit self, low: Int?, high: Int?) {
+  @expect_taken(@map.take_first_in(low, high), @listed_in(low, high).first())
+}
+
+fn Both.take_last_in(edit self, low: Int?, high: Int?) {
+  @expect_taken(@map.take_last_in(low, high), @listed_in(low, high).last())
+}
+
+fn Both.take_minimum(edit self) { @expect_taken(@map.take_minimum(), @pairs.first()) }
+
+fn Both.take_maximum(edit self) { @expect_taken(@map.take_maximum(), @pairs.last()) }
+
+fn Both.expect_taken(edit self, taken: TakenEntry<Int, u8>?, take listed: Pair?) {
+  expect taken.map(entry => (entry.key, entry.value)) == listed
+  @pairs.retain(pair => pair != listed)
+}
+
+fn Both.listed_in(self, low: Int?, high: Int?) -> List<Pair> {
+  @pairs.filter(pair => is_between(pair.0, low, high))
 }
 
 fn Both.expect_same_answers(self, key: Int) {
@@ -56,7 +77,7 @@ fn Both.expect_same_walks(self) {
 }
 
 fn Both.expect_same_range(self, low: Int?, high: Int?) {
-  inside = @pairs.filter(pair => is_between(pair.0, low, high))
+  inside = @listed_in(low, high)
   expect as_pair(@map.first_in(low, high)) == inside.first()
   expect as_pair(@map.last_in(low, high)) == inside.last()
   expect @map.upward_in(low, high).map(pair_of) == inside
@@ -181,5 +202,14 @@ test "a long run of calls on ranges gives a sorted list's answers" {
 
     (low, high) = (both.random_end(edit rng), both.random_end(edit rng))
     both.expect_same_range(low, high)
+    match rng.below(4) {
+      0 => both.take_first_in(low, high)
+      1 => both.take_last_in(low, high)
+      2 => both.take_minimum()
+      else => both.take_maximum()
+    }
+
+    for key in [low else 0, high else 0] { both.expect_same_answers(key) }
+    both.expect_same_walks()
   }
 }
