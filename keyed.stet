@@ -216,6 +216,13 @@ pub inline fn KeyedMap.take_maximum(edit self) -> TakenEntry<K, V>? {
   taken_with_own_key(try @entries.take_maximum())
 }
 
+pub fn KeyedMap.remove_all_in(edit self, low: read K?, high: read K?) -> ignorable Size
+    fails OutOfRange {
+  @entries.remove_all_in(@convert_end(low), @convert_end(high))
+}
+
+pub fn KeyedMap.clear(edit self) -> ignorable Size { @entries.clear() }
+
 inline fn KeyedMap.convert_end(self, end: read K?) -> Int? { @to_int(try end) }
 
 fn with_own_key<K: Owned, V: Owned>(entry: Entry<Int, Stored<K, V>>) -> KeyedEntry<K, V> {

@@ -34,6 +34,16 @@ fn Both.take_minimum(edit self) { @expect_taken(@map.take_minimum(), @pairs.firs
 
 fn Both.take_maximum(edit self) { @expect_taken(@map.take_maximum(), @pairs.last()) }
 
+fn Both.remove_all_in(edit self, low: K?, high: K?) {
+  expect @map.remove_all_in(low, high) == @listed_in(low, high).size
+  @pairs.retain(pair => not is_between(pair.0, low, high))
+}
+
+fn Both.clear(edit self) {
+  expect @map.clear() == @pairs.size
+  @pairs.clear()
+}
+
 fn Both.expect_taken(edit self, taken: TakenEntry<K, u8>?, take listed: (K, u8)?) {
   expect taken.map(entry => (entry.key, entry.value)) == listed
   @pairs.retain(pair => pair != listed)
@@ -86,6 +96,8 @@ type Step =
   | take_last_in(i8?, i8?)
   | take_minimum
   | take_maximum
+  | remove_all_in(i8?, i8?)
+  | clear
 
 test "signed keys give a sorted list's answers" (
   steps: List<Step>,
@@ -103,6 +115,8 @@ test "signed keys give a sorted list's answers" (
       :take_last_in(from, to) => both.take_last_in(from, to)
       :take_minimum => both.take_minimum()
       :take_maximum => both.take_maximum()
+      :remove_all_in(from, to) => both.remove_all_in(from, to)
+      :clear => both.clear()
     }
 
     both.expect_same_answers(probe)

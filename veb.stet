@@ -251,6 +251,27 @@ pub inline fn VebMap.take_maximum(edit self) -> TakenEntry<Int, V>? {
   if @is_empty() { none } else { @take_at(@keys.maximum()) }
 }
 
+// Deletes every entry in a range, and returns how many there were.
+pub fn VebMap.remove_all_in(edit self, low: Int?, high: Int?) -> ignorable Size fails OutOfRange {
+  @remove_span(@span_of(low, high))
+}
+
+// Deletes every entry, and returns how many there were. The map keeps its memory.
+pub fn VebMap.clear(edit self) -> ignorable Size { @remove_span(@whole_span()) }
+
+// This goes from entry to entry, since wiping the slots between them would cost as much as the
+// span.
+fn VebMap.remove_span(edit self, span: Span) -> Size {
+  size_before = @size
+  var low = span.low
+  while @first_key_in(Span { low, high: span.high }) is some(key) {
+    _ = @vacate(key)
+    low = key + 1
+  }
+
+  size_before - @size
+}
+
 // A range whose ends have been checked, and whose open ends have been filled in.
 type Span { low: Int, high: Int }
 

@@ -70,6 +70,19 @@ test "a refused insertion drops its value" with Seats = FakeSeats {} {
   expect Seats.released == [16]
 }
 
+test "removing a range releases its values at once, and taking one doesn't"
+    with Seats = FakeSeats {} {
+  var holds = VebMap<Hold>.new(4)
+  for number in 1..=5 { _ = holds.insert(number, Hold { number }) }
+
+  taken = try holds.take_first_in(2, 4)
+  expect Seats.released == []
+  holds.remove_all_in(2, 4)
+  expect Seats.released == [3, 4]
+  holds.clear()
+  expect Seats.released == [3, 4, 1, 5] and taken.value.number == 2
+}
+
 expect "{OutOfRange { key: 16, max_key: 15 }}" == "key 16 is outside the map's range of 0 to 15"
 expect Width.of(-1) is none and Width.of(28) == 28 and Width.of(29) is none
 expect max_width <= KeyTree.max_width

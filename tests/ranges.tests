@@ -39,8 +39,9 @@ test "a walk meets each entry of its range once, in order" {
 }
 
 test "a range whose low end is above its high end is empty" {
-  map = five_letters()
+  var map = five_letters()
   expect keys_of(map.upward_in(200, 63)) == [] and keys_of(map.downward_in(200, 63)) == []
+  expect map.remove_all_in(200, 63) == 0 and map.size == 5
 }
 
 test "a walk can stop at any point, and one that has ended stays ended" {
@@ -72,6 +73,44 @@ test "a 0-bit map has a range of one key" {
   var map = VebMap<Text>.new(0)
   map.insert(0, "a")
   expect keys_of(map.upward()) == [0] and keys_of(map.downward()) == [0]
+  expect map.remove_all_in(0, 1) fails OutOfRange { key: 1, max_key: 0 }
+  expect map.remove_all_in(0, 0) == 1
+}
+
+test "a removal can cross blocks, and a cleared map can be used again" {
+  var map = VebMap<Text>.new(24)
+  for key in [5, 4095, 4096, 8191, 8192, 16_777_215] { map.insert(key, "old") }
+  expect map.remove_all_in(4095, 8191) == 3
+  expect map.remove_all_in(4095, 8191) == 0
+  expect map.successor(5)?.key == 8192 and map.predecessor(8192)?.key == 5
+  expect map.clear() == 3
+  expect map.take_minimum() is none
+  expect map.insert(4096, "new") is none
+  expect shown(map.minimum()) == "4096: new" and shown(map.maximum()) == "4096: new"
+}
+
+type Usd = Decimal(2)
+
+fn cents(price: Usd) -> Int { price.units }
+
+test "an exchange takes offers up to a limit, and cancels those beyond one" {
+  var offers = KeyedMap<Usd, Int>.new(20, cents)
+  offers.insert(99.50, 120)
+  offers.insert(101.25, 300)
+  offers.insert(104.00, 75)
+  expect offers.width() == 20 and offers.max_int() == 1_048_575
+
+  expect offers.take_first_in(none, 101.25) == TakenEntry<Usd, Int> { key: 99.50, value: 120 }
+  expect offers.take_first_in(none, 101.25) == TakenEntry<Usd, Int> { key: 101.25, value: 300 }
+  expect offers.take_first_in(none, 101.25) is none
+
+  expect offers.remove_all_in(100.00, 10_485.76) fails OutOfRange {
+    key: 1_048_576,
+    max_key: 1_048_575,
+  }
+
+  expect offers.get(104.00) == 75
+  expect offers.remove_all_in(100.00, none) == 1
 }
 
 // These are a low end, a high end and the one that's named, for a map whose largest key is 255.
@@ -96,6 +135,7 @@ test "an end that's outside the map is refused, the low one first, and nothing c
   expect map.downward_in(low, high) fails OutOfRange { key, max_key: 255 }
   expect map.take_first_in(low, high) fails OutOfRange { key, max_key: 255 }
   expect map.take_last_in(low, high) fails OutOfRange { key, max_key: 255 }
+  expect map.remove_all_in(low, high) fails OutOfRange { key, max_key: 255 }
   expect map.at_or_above(key) fails OutOfRange { key, max_key: 255 }
   expect map.at_or_below(key) fails OutOfRange { key, max_key: 255 }
   expect map.size == 5 and keys_of(map.upward()) == [0, 63, 64, 200, 255]
@@ -113,6 +153,7 @@ test "a KeyedMap refuses the same ends" {
   expect map.downward_in(low, high) fails OutOfRange { key, max_key: 255 }
   expect map.take_first_in(low, high) fails OutOfRange { key, max_key: 255 }
   expect map.take_last_in(low, high) fails OutOfRange { key, max_key: 255 }
+  expect map.remove_all_in(low, high) fails OutOfRange { key, max_key: 255 }
   expect map.at_or_above(key) fails OutOfRange { key, max_key: 255 }
   expect map.at_or_below(key) fails OutOfRange { key, max_key: 255 }
   expect map.size() == 1 and map.get(64) == "c"
@@ -133,7 +174,7 @@ fn badges() -> KeyedMap<Badge, Badge> {
 }
 
 test "ends are only borrowed and compared by their integers, and nothing has to be copyable" {
-  map = badges()
+  var map = badges()
   low = Badge { floor: 2, owner: "low" }
   high = Badge { floor: 4, owner: "high" }
   expect map.first_in(low, high)?.key.owner == "key 2"
@@ -143,6 +184,8 @@ test "ends are only borrowed and compared by their integers, and nothing has to 
   expect map.upward_in(low, high).map(entry => copy entry.value.owner)
     == ["value 2", "value 3", "value 4"]
   expect map.downward().map(entry => entry.key.floor) == [5, 4, 3, 2, 1]
+  expect map.remove_all_in(low, high) == 3
+  expect map.clear() == 2
 }
 
 test "a taken entry has the key that was stored, and outlives the map" {

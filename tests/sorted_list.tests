@@ -38,6 +38,16 @@ fn Both.take_minimum(edit self) { @expect_taken(@map.take_minimum(), @pairs.firs
 
 fn Both.take_maximum(edit self) { @expect_taken(@map.take_maximum(), @pairs.last()) }
 
+fn Both.remove_all_in(edit self, low: Int?, high: Int?) {
+  expect @map.remove_all_in(low, high) == @listed_in(low, high).size
+  @pairs.retain(pair => not is_between(pair.0, low, high))
+}
+
+fn Both.clear(edit self) {
+  expect @map.clear() == @pairs.size
+  @pairs.clear()
+}
+
 fn Both.expect_taken(edit self, taken: TakenEntry<Int, u8>?, take listed: Pair?) {
   expect taken.map(entry => (entry.key, entry.value)) == listed
   @pairs.retain(pair => pair != listed)
@@ -182,6 +192,28 @@ test "every range of every 2-bit map holds what a sorted list does" {
   }
 }
 
+test "removing any range of any 2-bit map leaves it as removing those keys one by one does" {
+  var full = VebMap<Int>.new(2)
+  keys = each(0..16)
+  for key in 0..4 {
+    if (keys >> key) & 1 == 1 { full.insert(key, key + 10) }
+  }
+
+  ends: List<Int?> = [none, 0, 1, 2, 3]
+  for low in ends {
+    for high in ends {
+      var at_once = copy full, one_by_one = copy full
+      for key in 0..4 {
+        if is_between(key, low, high) { one_by_one.remove(key) }
+      }
+
+      expect at_once.remove_all_in(low, high) == full.size - one_by_one.size
+      expect at_once.upward().map(entry => (entry.key, entry.value))
+        == one_by_one.upward().map(entry => (entry.key, entry.value))
+    }
+  }
+}
+
 // A key that differs from a stored one in some number of low bits, which is often none.
 fn Both.nearby_key(self, edit rng: random.Rng) -> Int {
   (rng.choice(@pairs)?.0 else 0) ^ rng.below(1 << rng.below(@map.width + 1))
@@ -195,7 +227,7 @@ test "a long run of calls on ranges gives a sorted list's answers" {
   set_time_limit(120s)
   width = each(0, 1, 6, 7, 12, 13, 18, 19, 24, 25)
   var both = Both.new(width), rng = random.new(width)
-  for _ in 0..500 {
+  for step in 0..500 {
     for key in [both.nearby_key(edit rng), rng.below(1 << width)] {
       both.insert(key, u8(rng.below(256)))
     }
@@ -208,6 +240,10 @@ test "a long run of calls on ranges gives a sorted list's answers" {
       2 => both.take_minimum()
       else => both.take_maximum()
     }
+
+    // These are rare, so that the map has time to fill.
+    if step % 20 == 19 { both.remove_all_in(low, high) }
+    if step % 200 == 199 { both.clear() }
 
     for key in [low else 0, high else 0] { both.expect_same_answers(key) }
     both.expect_same_walks()
