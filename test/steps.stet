@@ -1,98 +1,16 @@
-// Counts the work of single calls on real maps, and holds each to the logarithm of the map's width.
-//
-// `stet eval --cost` does the counting. It charges for calls and for passes of loops, at every
-// level of the tree, and doesn't depend on the machine's speed.
+// Holds the work of each call on one key to the logarithm of the map's width.
 
-import exec
-import json { Json }
-
-// A pass of a loop is 8 units, so there's no room in this to scan the 64 words of a block.
-const work_per_doubling = 70
-
-// One word, one block, and a map for each kind of summary.
-const widths = [6, 12, 18, 24, 25]
-
-// These are the code that fills a map, whose largest key is TOP. Calls try 0, TOP / 2 and TOP.
-
-// The first key arrives, and the searches find nothing.
-const no_keys = "0"
-
-// The only key leaves.
-const one_key = "map.insert(TOP / 2, true)"
-
-// The searches have to cross the whole map.
-const two_ends = "for key in [0, TOP] \{ map.insert(key, true) }"
-
-// A key leaves from between two others.
-const three_keys = "for key in [0, TOP / 2, TOP] \{ map.insert(key, true) }"
-
-// A crowd of keys in the first quarter shows a call that slows down as the map fills.
-const crowd = "{two_ends}; for i in 0..5000 \{ map.insert(i * 7919 % TOP / 4, true) }"
-
-const calls_with_key = [
-  "has(KEY)", "get(KEY)", "insert(KEY, false)", "remove(KEY)", "successor(KEY)", "predecessor(KEY)",
-]
-
-data Report is Json { lines: List<Line> }
-data Line is Json { text: Text, is_complete: Bool, cases: List<Case> }
-data Case is Json { choices: List<Text>, ending: Text, work: Int }
-
-data NotCounted { line: Text }
-data TooMuchWork { setup: Text, call: Text, choices: List<Text>, work: Int, limit: Int }
-
-fn count(lines: [Text]) -> Report {
-  options = exec.Start { input_permit: exec.any_input() }
-  input = lines.join("\n")
-  json.decode<Report>(
-    exec.output("stet eval keyed.stet --cost --json --for 5m", options, input: input.bytes)
-  )
-}
-
-// The number of times that one bit has to double to reach a width.
-fn doublings(width: Int) -> Int { 64 - u64(width - 1).leading_zeros() }
-
-// `new_map` is the code that makes an empty map of Bools.
-fn check_calls(new_map: Str, width: Int, filling: Str) {
-  top = (1 << width) - 1
-  setup = "var map = {new_map}; {filling.replace("TOP", "{top}")}"
-
-  // A line's work includes the setup's, and the first one, which calls nothing, shows how much.
-  var lines: List<Text> = [
-    "fn same(key: Int) -> Int \{ key }",
-    setup,
-    "  0",
-    "  map.minimum()",
-    "  map.maximum()",
-  ]
-  for call in calls_with_key {
-    lines.push("  map.{call.replace("KEY", "each(0, {top / 2}, {top})")}")
-  }
-
-  report = count(lines)
-  baseline = report.lines[2].cases[0].work
-  limit = work_per_doubling * doublings(width)
-
-  for line in report.lines[3..lines.size] {
-    if not line.is_complete or line.cases.is_empty() { fail NotCounted { line: line.text } }
-
-    for case in line.cases {
-      work = case.work - baseline
-      if case.ending != "finished" or work <= 0 { fail NotCounted { line: line.text } }
-      if work > limit {
-        fail TooMuchWork { setup, call: line.text, choices: case.choices, work, limit }
-      }
-    }
-  }
-}
+import ./work/counting
 
 fn main() {
-  for filling in [no_keys, one_key, two_ends, three_keys, crowd] {
-    for width in widths { check_calls("VebMap<Bool>.new({width})", width, filling) }
-
-    // A KeyedMap passes each call on to a VebMap, so one width shows what it adds.
-    check_calls("KeyedMap<Int, Bool>.new(18, same)", 18, filling)
-  }
-
-  // The widest map takes seconds to make, so it gets fewer fillings.
-  for filling in [two_ends, crowd] { check_calls("VebMap<Bool>.new(28)", 28, filling) }
+  counting.check_on_every_map([
+    :single("has(KEY)"),
+    :single("get(KEY)"),
+    :single("insert(KEY, false)"),
+    :single("remove(KEY)"),
+    :single("minimum()"),
+    :single("maximum()"),
+    :single("successor(KEY)"),
+    :single("predecessor(KEY)"),
+  ])
 }

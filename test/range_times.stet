@@ -1,0 +1,62 @@
+// Times ranges in a built program, where a cost that grew with the span or the map would take
+// hours.
+
+import veb { VebMap }
+
+const rounds = 1_000_000
+const time_limit = 10s
+
+data WrongAnswer { call: Text }
+data TooSlow { job: Text, took: Duration }
+
+fn check(is_right: Bool, call: Str) {
+  if not is_right { fail WrongAnswer { call } }
+}
+
+// Gives up as soon as the time has run out.
+fn repeat_in_time<E>(job: Str, round: fn() fails E) {
+  start = Clock.monotonic()
+  for _ in 0..rounds {
+    round()
+    took = Clock.monotonic() - start
+    if took >= time_limit { fail TooSlow { job, took } }
+  }
+
+  Log.line("{job} took {Clock.monotonic() - start}")
+}
+
+fn walk_and_clear_two_far_keys() {
+  var map = VebMap<u8>.new(28)
+  repeat_in_time("walking and clearing two far keys", () => {
+    map.insert(0, 1)
+    map.insert(268_435_455, 2)
+
+    var walk = map.upward()
+    check(
+      walk.next()?.key == 0 and walk.next()?.key == 268_435_455 and walk.next() is none,
+      "upward",
+    )
+    check(map.clear() == 2, "clear")
+  })
+}
+
+fn stop_early_in_a_full_map() {
+  var map = VebMap<Int>.new(16)
+  for key in 0..=map.max_key() { map.insert(key, key) }
+
+  repeat_in_time("stopping early in a full map", () => {
+    var met = 0
+    for entry in map.upward() {
+      check(entry.key == met and entry.value == met, "upward")
+      met += 1
+      if met == 3 { break }
+    }
+
+    check(met == 3, "upward")
+  })
+}
+
+fn main() {
+  walk_and_clear_two_far_keys()
+  stop_early_in_a_full_map()
+}
