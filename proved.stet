@@ -5,7 +5,7 @@
 must not panic
 
 import ./keyed { KeyedMap }
-import ./veb { OutOfRange, VebMap, Width }
+import ./veb { OutOfRange, VebMap, Width, is_between }
 
 // `get` returns a place, so it can't have claims of its own.
 pub fn look_up(map: VebMap<Text>, key: Int) -> read Text? {
@@ -94,6 +94,100 @@ pub fn walk(map: VebMap<Text>) -> List<Int> {
   }
 
   keys
+}
+
+// The first and last entries in a range are those that a scan of the sorted list finds.
+pub proof fn ranges_match_a_sorted_list(map: VebMap<Text>, low: Int?, high: Int?) {
+  require map.accepts_range(low, high)
+  claim map.first_in(low, high)?.key
+    == sorted_keys(map).first_where(key => is_between(key, low, high))
+  claim map.last_in(low, high)?.key
+    == sorted_keys(map).last_where(key => is_between(key, low, high))
+
+  keys = sorted_keys(map)
+  prove every other in keys { map.is_used(other) }
+  prove if map.first_in(low, high) is some(entry) { keys.has(entry.key) }
+  prove if map.last_in(low, high) is some(entry) { keys.has(entry.key) }
+}
+
+// A loop over a range comes to its end, and meets each of its keys once, in order, and no others.
+pub fn walk_range(map: VebMap<Text>, low: Int?, high: Int?, is_upward: Bool) -> List<Int> {
+  claim fails == not map.accepts_range(low, high)
+  claim if succeeds {
+    every key: Int {
+      result.has(key) == (map.is_used(key) and is_between(key, low, high))
+    }
+  }
+
+  claim if succeeds {
+    every i in 1..result.size { is_in_order(result[i - 1], result[i], is_upward) }
+  }
+
+  claim terminates
+
+  entries = if is_upward { map.upward_in(low, high) } else { map.downward_in(low, high) }
+  var keys = List<Int>()
+  for entry in entries {
+    invariant _rest.is_upward == is_upward
+    invariant every key: Int {
+      (keys.has(key) or _rest.ahead_at(key) is not none)
+        == (map.is_used(key) and is_between(key, low, high))
+    }
+
+    invariant every key: Int {
+      if _rest.ahead_at(key) is not none and keys.last() is some(last) {
+        is_in_order(last, key, is_upward)
+      }
+    }
+
+    invariant every i in 1..keys.size { is_in_order(keys[i - 1], keys[i], is_upward) }
+    decreases _rest.span_ahead()
+
+    keys.push(entry.key)
+  }
+
+  keys
+}
+
+spec fn is_in_order(earlier: Int, later: Int, is_upward: Bool) -> Bool {
+  if is_upward { earlier < later } else { later < earlier }
+}
+
+// Removing a range leaves a map as removing its keys one by one does, and counts just those.
+pub fn remove_both_ways(
+  edit map: VebMap<Text>,
+  edit twin: VebMap<Text>,
+  low: Int?,
+  high: Int?,
+) -> (Int, Int) {
+  proved require identical(map, twin) and map.accepts_range(low, high)
+  claim succeeds and result.0 == result.1 and map.size == twin.size
+  claim every key: Int { map.value_at(key) == twin.value_at(key) }
+
+  var one_by_one = 0
+  for key in 0..twin.max_key() + 1 {
+    invariant twin.width == old twin.width and one_by_one == old twin.size - twin.size
+    invariant every other: Int {
+      twin.value_at(other)
+        == if other < key and is_between(other, low, high) {
+          none
+        } else {
+          (old twin).value_at(other)
+        }
+    }
+
+    if (low else key) <= key <= (high else key) and twin.remove(key) is not none { one_by_one += 1 }
+  }
+
+  at_once = map.remove_all_in(low, high)
+  proof map.same_keys_give_same_size(twin)
+  (at_once, one_by_one)
+}
+
+pub fn empty_out(edit map: VebMap<Text>) -> Int {
+  claim result == old map.size and map.is_empty()
+
+  map.clear()
 }
 
 pub fn keyed_look_up(map: KeyedMap<i16, Text>, key: i16) -> read Text? {

@@ -186,28 +186,66 @@ pub inline fn VebMap.predecessor(self, key: Int) -> Entry<Int, V>? fails OutOfRa
 
 // The entry with the smallest key in a range.
 pub inline fn VebMap.first_in(self, low: Int?, high: Int?) -> Entry<Int, V>? fails OutOfRange {
+  claim fails == not @accepts_range(low, high)
+  claim if fails OutOfRange(refusal) { refusal == @refusal_of_range(low, high) }
+  claim if succeeds { @is_first_in(result?.key, low, high) }
+  claim if succeeds and result is some(entry) { @has_entry(entry) }
+  claim terminates
+  claim never allocates
+
   @entry_at(try @first_key_in(@span_of(low, high)))
 }
 
 // The entry with the largest key in a range.
 pub inline fn VebMap.last_in(self, low: Int?, high: Int?) -> Entry<Int, V>? fails OutOfRange {
+  claim fails == not @accepts_range(low, high)
+  claim if fails OutOfRange(refusal) { refusal == @refusal_of_range(low, high) }
+  claim if succeeds { @is_last_in(result?.key, low, high) }
+  claim if succeeds and result is some(entry) { @has_entry(entry) }
+  claim terminates
+  claim never allocates
+
   @entry_at(try @last_key_in(@span_of(low, high)))
 }
 
 pub inline fn VebMap.at_or_above(self, key: Int) -> Entry<Int, V>? fails OutOfRange {
+  claim fails == not @accepts(key)
+  claim if fails OutOfRange(refusal) { refusal == @refusal_of(key) }
+  claim if succeeds { @is_first_in(result?.key, key, none) }
+  claim if succeeds and result is some(entry) { @has_entry(entry) }
+  claim terminates
+  claim never allocates
+
   @first_in(key, none)
 }
 
 pub inline fn VebMap.at_or_below(self, key: Int) -> Entry<Int, V>? fails OutOfRange {
+  claim fails == not @accepts(key)
+  claim if fails OutOfRange(refusal) { refusal == @refusal_of(key) }
+  claim if succeeds { @is_last_in(result?.key, none, key) }
+  claim if succeeds and result is some(entry) { @has_entry(entry) }
+  claim terminates
+  claim never allocates
+
   @last_in(none, key)
 }
 
 // The entries of a range, for a `for` loop. It borrows the map, and looks for each entry only when
 // it's asked for.
-pub type Walk<V: Owned> { map: read VebMap<V>, rest: Span, is_upward: Bool }
+pub type Walk<V: Owned> { map: read VebMap<V>, rest: Span, pub readonly is_upward: Bool }
+  claim @map.covers(@rest)
 
 pub Walk<V> is Iterator {
   inline fn next(edit self) -> Entry<Int, V>? {
+    claim @is_step_from(old self, result?.key)
+    claim if result is not none { @span_ahead() < (old self).span_ahead() }
+    claim if result is some(entry) {
+      (old self).ahead_at(entry.key) is some(value) and identical(value, entry.value)
+    }
+
+    claim terminates
+    claim never allocates
+
     key = try if @is_upward { @map.first_key_in(@rest) } else { @map.last_key_in(@rest) }
     if @is_upward { @rest.low = key + 1 } else { @rest.high = key - 1 }
     @map.entry_at(key)
@@ -216,55 +254,128 @@ pub Walk<V> is Iterator {
 
 // Walks the whole map, from its smallest key.
 pub inline fn VebMap.upward(self) -> Walk<V> {
+  claim result.is_upward and result.has_range_ahead(self, none, none)
+  claim terminates
+  claim never allocates
+
   Walk { map: self, rest: @whole_span(), is_upward: true }
 }
 
 // Walks the whole map, from its largest key.
 pub inline fn VebMap.downward(self) -> Walk<V> {
+  claim not result.is_upward and result.has_range_ahead(self, none, none)
+  claim terminates
+  claim never allocates
+
   Walk { map: self, rest: @whole_span(), is_upward: false }
 }
 
 pub inline fn VebMap.upward_in(self, low: Int?, high: Int?) -> Walk<V> fails OutOfRange {
+  claim fails == not @accepts_range(low, high)
+  claim if fails OutOfRange(refusal) { refusal == @refusal_of_range(low, high) }
+  claim if succeeds { result.is_upward and result.has_range_ahead(self, low, high) }
+  claim terminates
+  claim never allocates
+
   Walk { map: self, rest: @span_of(low, high), is_upward: true }
 }
 
 // The low end comes first here too, though the walk starts from the high one.
 pub inline fn VebMap.downward_in(self, low: Int?, high: Int?) -> Walk<V> fails OutOfRange {
+  claim fails == not @accepts_range(low, high)
+  claim if fails OutOfRange(refusal) { refusal == @refusal_of_range(low, high) }
+  claim if succeeds {
+    not result.is_upward and result.has_range_ahead(self, low, high)
+  }
+
+  claim terminates
+  claim never allocates
+
   Walk { map: self, rest: @span_of(low, high), is_upward: false }
 }
 
 pub inline fn VebMap.take_first_in(edit self, low: Int?, high: Int?) -> TakenEntry<Int, V>?
     fails OutOfRange {
+  claim fails == not @accepts_range(low, high)
+  claim if fails OutOfRange(refusal) { refusal == @refusal_of_range(low, high) }
+  claim if fails { identical(self, old self) }
+  claim if succeeds { (old self).is_first_in(result?.key, low, high) }
+  claim if succeeds { @gave_up(result, old self) }
+  claim terminates
+  claim never allocates
+
   @take_at(try @first_key_in(@span_of(low, high)))
 }
 
 pub inline fn VebMap.take_last_in(edit self, low: Int?, high: Int?) -> TakenEntry<Int, V>?
     fails OutOfRange {
+  claim fails == not @accepts_range(low, high)
+  claim if fails OutOfRange(refusal) { refusal == @refusal_of_range(low, high) }
+  claim if fails { identical(self, old self) }
+  claim if succeeds { (old self).is_last_in(result?.key, low, high) }
+  claim if succeeds { @gave_up(result, old self) }
+  claim terminates
+  claim never allocates
+
   @take_at(try @last_key_in(@span_of(low, high)))
 }
 
 pub inline fn VebMap.take_minimum(edit self) -> TakenEntry<Int, V>? {
+  claim (old self).is_first_in(result?.key, none, none)
+  claim @gave_up(result, old self)
+  claim terminates
+  claim never allocates
+
   if @is_empty() { none } else { @take_at(@keys.minimum()) }
 }
 
 pub inline fn VebMap.take_maximum(edit self) -> TakenEntry<Int, V>? {
+  claim (old self).is_last_in(result?.key, none, none)
+  claim @gave_up(result, old self)
+  claim terminates
+  claim never allocates
+
   if @is_empty() { none } else { @take_at(@keys.maximum()) }
 }
 
 // Deletes every entry in a range, and returns how many there were.
 pub fn VebMap.remove_all_in(edit self, low: Int?, high: Int?) -> ignorable Size fails OutOfRange {
+  claim fails == not @accepts_range(low, high)
+  claim if fails OutOfRange(refusal) { refusal == @refusal_of_range(low, high) }
+  claim if fails { identical(self, old self) }
+  claim if succeeds {
+    @lost_range(low, high, old self) and result == old @size - @size
+  }
+
+  claim terminates
+  claim never allocates
+
   @remove_span(@span_of(low, high))
 }
 
 // Deletes every entry, and returns how many there were. The map keeps its memory.
-pub fn VebMap.clear(edit self) -> ignorable Size { @remove_span(@whole_span()) }
+pub fn VebMap.clear(edit self) -> ignorable Size {
+  claim result == old @size and @size == 0 and @width == old @width
+  claim every key: Int { not @is_used(key) }
+  claim terminates
+  claim never allocates
+
+  @remove_span(@whole_span())
+}
 
 // This goes from entry to entry, since wiping the slots between them would cost as much as the
 // span.
 fn VebMap.remove_span(edit self, span: Span) -> Size {
+  proved require @covers(span)
+  claim @lost_range(span.low, span.high, old self) and result == old @size - @size
+
   size_before = @size
   var low = span.low
   while @first_key_in(Span { low, high: span.high }) is some(key) {
+    invariant span.low <= low <= max(span.low, span.high + 1) and @size <= size_before
+    invariant @lost_range(span.low, low - 1, old self)
+    decreases span.high - low + 1
+
     _ = @vacate(key)
     low = key + 1
   }
@@ -285,6 +396,9 @@ inline fn VebMap.span_of(self, low: Int?, high: Int?) -> Span fails OutOfRange {
 }
 
 inline fn VebMap.first_key_in(self, span: Span) -> Int? {
+  proved require @covers(span)
+  claim @is_first_in(result, span.low, span.high)
+
   if span.low > span.high { return none }
 
   key = if @keys.has(span.low) { span.low } else { try @keys.successor(span.low) }
@@ -292,6 +406,9 @@ inline fn VebMap.first_key_in(self, span: Span) -> Int? {
 }
 
 inline fn VebMap.last_key_in(self, span: Span) -> Int? {
+  proved require @covers(span)
+  claim @is_last_in(result, span.low, span.high)
+
   if span.low > span.high { return none }
 
   key = if @keys.has(span.high) { span.high } else { try @keys.predecessor(span.high) }
@@ -307,7 +424,7 @@ inline fn VebMap.is_filled(self, key: Int) -> Bool {
   @keys.has(key)
 }
 
-inline fn VebMap.entry_at(self, key: Int) -> Entry<Int, V> {
+fn VebMap.entry_at(self, key: Int) -> Entry<Int, V> {
   proved require @is_used(key)
 
   value = @slots[key] else panic("every key in the tree has a value")
@@ -354,5 +471,98 @@ pub spec fn VebMap.has_entry(self, entry: Entry<Int, V>) -> Bool {
 pub spec fn VebMap.differs_only_at(self, key: Int, before: VebMap<V>) -> Bool {
   @width == before.width and every other: Int {
     other == key or identical(@value_at(other), before.value_at(other))
+  }
+}
+
+pub spec fn is_between(key: Int, low: Int?, high: Int?) -> Bool {
+  (low else key) <= key <= (high else key)
+}
+
+pub spec fn VebMap.accepts_range(self, low: Int?, high: Int?) -> Bool {
+  (if low is some(key) { @accepts(key) }) and if high is some(key) { @accepts(key) }
+}
+
+// This only means something for a range that isn't accepted.
+pub spec fn VebMap.refusal_of_range(self, low: Int?, high: Int?) -> OutOfRange {
+  if low is some(key) and not @accepts(key) { @refusal_of(key) } else { @refusal_of(high else 0) }
+}
+
+// Whether `found` is the smallest key in a range, or is none and the range has no entries.
+pub spec fn VebMap.is_first_in(self, found: Int?, low: Int?, high: Int?) -> Bool {
+  (if found is some(key) { @is_used(key) and is_between(key, low, high) }) and every other: Int {
+    if @is_used(other) and is_between(other, low, high) { found is some(key) and key <= other }
+  }
+}
+
+pub spec fn VebMap.is_last_in(self, found: Int?, low: Int?, high: Int?) -> Bool {
+  (if found is some(key) { @is_used(key) and is_between(key, low, high) }) and every other: Int {
+    if @is_used(other) and is_between(other, low, high) { found is some(key) and other <= key }
+  }
+}
+
+// Whether the map is `before` with just this entry gone.
+pub spec fn VebMap.gave_up(self, taken: TakenEntry<Int, V>?, before: VebMap<V>) -> Bool {
+  entry = taken else return identical(self, before)
+  identical(before.value_at(entry.key), some(entry.value))
+    and not @is_used(entry.key)
+    and @differs_only_at(entry.key, before)
+    and @size == before.size - 1
+}
+
+// Whether the map is `before` with just this range's entries gone.
+pub spec fn VebMap.lost_range(self, low: Int?, high: Int?, before: VebMap<V>) -> Bool {
+  @width == before.width and every key: Int {
+    if is_between(key, low, high) {
+      not @is_used(key)
+    } else {
+      identical(@value_at(key), before.value_at(key))
+    }
+  }
+}
+
+spec fn VebMap.covers(self, span: Span) -> Bool { 0 <= span.low and span.high < @slots.size }
+
+// The value that a walk has yet to meet under a key, if any.
+pub spec fn Walk.ahead_at(self, key: Int) -> V? {
+  if @rest.low <= key <= @rest.high { @map.value_at(key) } else { none }
+}
+
+pub spec fn Walk.has_range_ahead(self, map: VebMap<V>, low: Int?, high: Int?) -> Bool {
+  every key: Int {
+    if is_between(key, low, high) {
+      identical(@ahead_at(key), map.value_at(key))
+    } else {
+      @ahead_at(key) is none
+    }
+  }
+}
+
+// Whether `met` is the nearest key that `before` had ahead of it, and the walk has all of the
+// others still ahead.
+pub spec fn Walk.is_step_from(self, before: Walk<V>, met: Int?) -> Bool {
+  @is_upward == before.is_upward
+    and (every other: Int {
+      if before.ahead_at(other) is not none {
+        met is some(key) and if @is_upward { key <= other } else { other <= key }
+      }
+    })
+    and every other: Int {
+      if met == other {
+        @ahead_at(other) is none
+      } else {
+        identical(@ahead_at(other), before.ahead_at(other))
+      }
+    }
+}
+
+// The number of keys, used or not, that a walk has yet to pass. Each step makes it smaller.
+pub spec fn Walk.span_ahead(self) -> Int { max(0, @rest.high - @rest.low + 1) }
+
+pub proof fn VebMap.same_keys_give_same_size(self, other: VebMap<V>) {
+  require @width == other.width, every key: Int { @is_used(key) == other.is_used(key) }
+  claim @size == other.size
+
+  prove every key in 0..@slots.size {
+    @is_used(key) == other.is_used(key) and (@slots[key] is none) == (other.slots[key] is none)
   }
 }
