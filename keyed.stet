@@ -149,6 +149,9 @@ pub inline fn KeyedMap.predecessor(self, key: K) -> KeyedEntry<K, V>? fails OutO
 pub inline fn KeyedMap.first_in(self, low: read K?, high: read K?) -> KeyedEntry<K, V>?
     fails OutOfRange {
   from self
+  claim fails == not @accepts_range(low, high)
+  claim if succeeds and @is_valid() { @is_first_in(result?.key, low, high) }
+  claim if succeeds and @is_valid() and result is some(entry) { @has_entry(entry.key, entry.value) }
 
   with_own_key(try @entries.first_in(@convert_end(low), @convert_end(high)))
 }
@@ -156,18 +159,27 @@ pub inline fn KeyedMap.first_in(self, low: read K?, high: read K?) -> KeyedEntry
 pub inline fn KeyedMap.last_in(self, low: read K?, high: read K?) -> KeyedEntry<K, V>?
     fails OutOfRange {
   from self
+  claim fails == not @accepts_range(low, high)
+  claim if succeeds and @is_valid() { @is_last_in(result?.key, low, high) }
+  claim if succeeds and @is_valid() and result is some(entry) { @has_entry(entry.key, entry.value) }
 
   with_own_key(try @entries.last_in(@convert_end(low), @convert_end(high)))
 }
 
 pub inline fn KeyedMap.at_or_above(self, key: K) -> KeyedEntry<K, V>? fails OutOfRange {
   from self
+  claim fails == not @accepts(key)
+  claim if succeeds and @is_valid() { @is_first_in(result?.key, key, none) }
+  claim if succeeds and @is_valid() and result is some(entry) { @has_entry(entry.key, entry.value) }
 
   with_own_key(try @entries.at_or_above(@to_int(key)))
 }
 
 pub inline fn KeyedMap.at_or_below(self, key: K) -> KeyedEntry<K, V>? fails OutOfRange {
   from self
+  claim fails == not @accepts(key)
+  claim if succeeds and @is_valid() { @is_last_in(result?.key, none, key) }
+  claim if succeeds and @is_valid() and result is some(entry) { @has_entry(entry.key, entry.value) }
 
   with_own_key(try @entries.at_or_below(@to_int(key)))
 }
@@ -200,28 +212,54 @@ pub inline fn KeyedMap.downward_in(self, low: read K?, high: read K?) -> KeyedWa
 
 pub inline fn KeyedMap.take_first_in(edit self, low: read K?, high: read K?) -> TakenEntry<K, V>?
     fails OutOfRange {
+  claim fails == not @accepts_range(low, high)
+  claim if fails { identical(self, old self) }
+  claim if succeeds and (old self).is_valid() { (old self).is_first_in(result?.key, low, high) }
+  claim if succeeds and (old self).is_valid() { @gave_up(result, old self) }
+
   taken_with_own_key(try @entries.take_first_in(@convert_end(low), @convert_end(high)))
 }
 
 pub inline fn KeyedMap.take_last_in(edit self, low: read K?, high: read K?) -> TakenEntry<K, V>?
     fails OutOfRange {
+  claim fails == not @accepts_range(low, high)
+  claim if fails { identical(self, old self) }
+  claim if succeeds and (old self).is_valid() { (old self).is_last_in(result?.key, low, high) }
+  claim if succeeds and (old self).is_valid() { @gave_up(result, old self) }
+
   taken_with_own_key(try @entries.take_last_in(@convert_end(low), @convert_end(high)))
 }
 
 pub inline fn KeyedMap.take_minimum(edit self) -> TakenEntry<K, V>? {
+  claim if (old self).is_valid() { (old self).is_first_in(result?.key, none, none) }
+  claim if (old self).is_valid() { @gave_up(result, old self) }
+
   taken_with_own_key(try @entries.take_minimum())
 }
 
 pub inline fn KeyedMap.take_maximum(edit self) -> TakenEntry<K, V>? {
+  claim if (old self).is_valid() { (old self).is_last_in(result?.key, none, none) }
+  claim if (old self).is_valid() { @gave_up(result, old self) }
+
   taken_with_own_key(try @entries.take_maximum())
 }
 
 pub fn KeyedMap.remove_all_in(edit self, low: read K?, high: read K?) -> ignorable Size
     fails OutOfRange {
+  claim fails == not @accepts_range(low, high)
+  claim if fails { identical(self, old self) }
+  claim if succeeds { @lost_range(low, high, old self) }
+  claim if succeeds { result == (old self).size() - @size() }
+
   @entries.remove_all_in(@convert_end(low), @convert_end(high))
 }
 
-pub fn KeyedMap.clear(edit self) -> ignorable Size { @entries.clear() }
+pub fn KeyedMap.clear(edit self) -> ignorable Size {
+  claim result == (old self).size() and @size() == 0
+  claim @lost_range(none, none, old self)
+
+  @entries.clear()
+}
 
 inline fn KeyedMap.convert_end(self, end: read K?) -> Int? { @to_int(try end) }
 
@@ -269,3 +307,58 @@ pub spec fn KeyedMap.has_entry(self, key: K, value: V) -> Bool {
 pub spec fn KeyedMap.differs_only_at(self, key: K, before: KeyedMap<K, V>) -> Bool {
   identical(@to_int, before.to_int) and @entries.differs_only_at(@number_of(key), before.entries)
 }
+
+pub spec fn KeyedMap.is_between(self, key: K, low: K?, high: K?) -> Bool {
+  not (low is some(end) and @is_before(key, end))
+    and not (high is some(end) and @is_before(end, key))
+}
+
+pub spec fn KeyedMap.accepts_range(self, low: K?, high: K?) -> Bool {
+  (if low is some(key) { @accepts(key) }) and if high is some(key) { @accepts(key) }
+}
+
+// Whether `found` is the first key in a range, or is none and the range has no entries.
+pub spec fn KeyedMap.is_first_in(self, found: K?, low: K?, high: K?) -> Bool {
+  (if found is some(key) { @is_used(key) and @is_between(key, low, high) }) and every other: K {
+    if @is_used(other) and @is_between(other, low, high) {
+      found is some(key) and not @is_before(other, key)
+    }
+  }
+}
+
+pub spec fn KeyedMap.is_last_in(self, found: K?, low: K?, high: K?) -> Bool {
+  (if found is some(key) { @is_used(key) and @is_between(key, low, high) }) and every other: K {
+    if @is_used(other) and @is_between(other, low, high) {
+      found is some(key) and not @is_before(key, other)
+    }
+  }
+}
+
+// Whether the map is `before` with just this entry gone.
+pub spec fn KeyedMap.gave_up(self, taken: TakenEntry<K, V>?, before: KeyedMap<K, V>) -> Bool {
+  entry = taken else return identical(self, before)
+  before.has_entry(entry.key, entry.value)
+    and not @is_used(entry.key)
+    and @differs_only_at(entry.key, before)
+    and @size() == before.size() - 1
+}
+
+// Whether the map is `before` with just this range's entries gone.
+pub spec fn KeyedMap.lost_range(self, low: K?, high: K?, before: KeyedMap<K, V>) -> Bool {
+  identical(@to_int, before.to_int) and @width() == before.width() and every key: K {
+    if @is_between(key, low, high) {
+      not @is_used(key)
+    } else {
+      identical(@entries.value_at(@number_of(key)), before.entries.value_at(@number_of(key)))
+    }
+  }
+}
+
+// The key and the value that a walk has yet to meet under an integer, if any.
+pub spec fn KeyedWalk.ahead_at(self, number: Int) -> (K, V)? {
+  if @entries.ahead_at(number) is some(stored) { some((stored.key, stored.value)) } else { none }
+}
+
+pub spec fn KeyedWalk.is_upward(self) -> Bool { @entries.is_upward }
+
+pub spec fn KeyedWalk.span_ahead(self) -> Int { @entries.span_ahead() }

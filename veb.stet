@@ -431,7 +431,7 @@ fn VebMap.entry_at(self, key: Int) -> Entry<Int, V> {
   Entry { key, value }
 }
 
-inline fn VebMap.take_at(edit self, key: Int) -> TakenEntry<Int, V> {
+fn VebMap.take_at(edit self, key: Int) -> TakenEntry<Int, V> {
   proved require @is_used(key)
 
   value = @vacate(key) else panic("every key in the tree has a value")
