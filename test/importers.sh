@@ -24,13 +24,33 @@ pub fn make_every_call(number: Int, name: Text) fails OutOfRange {
   _ = (map.has(number), map.size, map.is_empty(), map.width, map.max_key())
   _ = (map.minimum(), map.maximum(), map.successor(number), map.predecessor(number))
   map.remove(number)
+  _ = (map.first_in(number, none), map.last_in(none, number))
+  _ = (map.at_or_above(number), map.at_or_below(number))
+  for entry in map.upward() { _ = entry.value.shares }
+  for entry in map.downward() { _ = entry.value.shares }
+  for entry in map.upward_in(number, none) { _ = entry.value.shares }
+  for entry in map.downward_in(none, number) { _ = entry.value.shares }
+  _ = (map.take_first_in(number, none), map.take_last_in(none, number))
+  _ = (map.take_minimum(), map.take_maximum())
+  map.remove_all_in(number, number)
+  map.clear()
 
   var keyed = KeyedMap<Text, Order>.new(8, name_length)
   keyed.insert(name, Order { shares: 1, owner: name })
   if edit keyed.get(name) is some(order) { order.shares = 2 }
-  _ = (keyed.has(name), keyed.size(), keyed.is_empty())
+  _ = (keyed.has(name), keyed.size(), keyed.is_empty(), keyed.width(), keyed.max_int())
   _ = (keyed.minimum(), keyed.maximum(), keyed.successor(name), keyed.predecessor(name))
   keyed.remove(name)
+  _ = (keyed.first_in(name, none), keyed.last_in(none, name))
+  _ = (keyed.at_or_above(name), keyed.at_or_below(name))
+  for entry in keyed.upward() { _ = entry.value.shares }
+  for entry in keyed.downward() { _ = entry.value.shares }
+  for entry in keyed.upward_in(name, none) { _ = entry.value.shares }
+  for entry in keyed.downward_in(none, name) { _ = entry.value.shares }
+  _ = (keyed.take_first_in(name, none), keyed.take_last_in(none, name))
+  _ = (keyed.take_minimum(), keyed.take_maximum())
+  keyed.remove_all_in(name, name)
+  keyed.clear()
 }'
 
 # Takes a starter, the file to write in it, and the lines that go before and after the calls.

@@ -2,7 +2,7 @@
 //
 // These claims need a whole program. In a library, an importer could store any conversion.
 
-import veb/keyed { KeyedMap }
+import veb/keyed { KeyedMap, KeyedWalk }
 
 fn name_length(name: Text) -> Int { name.size }
 
@@ -17,12 +17,30 @@ fn make_every_call(
 
   map.insert(new_key, value)
   if edit map.get(key) is some(stored) { stored.clear() }
-  _ = (map.has(key), map.size(), map.is_empty())
+  _ = (map.has(key), map.size(), map.is_empty(), map.width(), map.max_int())
   _ = (map.minimum(), map.maximum(), map.successor(key), map.predecessor(key))
   map.remove(key)
 }
 
+fn make_every_call_on_a_range(edit map: KeyedMap<Text, Text>, low: Text, high: Text) {
+  claim terminates
+  claim never allocates
+
+  _ = (map.first_in(low, high), map.last_in(low, none), map.at_or_above(low), map.at_or_below(high))
+  take_a_step(map.upward())
+  take_a_step(map.downward())
+  take_a_step(map.upward_in(low, high))
+  take_a_step(map.downward_in(none, high))
+  _ = (map.take_first_in(low, high), map.take_last_in(low, high))
+  _ = (map.take_minimum(), map.take_maximum())
+  map.remove_all_in(low, high)
+  map.clear()
+}
+
+fn take_a_step(take walk: KeyedWalk<Text, Text>) { _ = walk.next() }
+
 fn main() {
   var map = KeyedMap<Text, Text>.new(4, name_length)
   make_every_call(edit map, "gull", "heron", "wader")
+  make_every_call_on_a_range(edit map, "gull", "plover")
 }
