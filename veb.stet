@@ -374,7 +374,7 @@ fn VebMap.remove_span(edit self, span: Span) -> Size {
   while @first_key_in(Span { low, high: span.high }) is some(key) {
     invariant span.low <= low <= max(span.low, span.high + 1) and @size <= size_before
     invariant @lost_range(span.low, low - 1, old self)
-    decreases span.high - low + 1
+    decreases @size
 
     _ = @vacate(key)
     low = key + 1
