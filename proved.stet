@@ -163,6 +163,7 @@ pub fn remove_both_ways(
   proved require identical(map, twin) and map.accepts_range(low, high)
   claim succeeds and result.0 == result.1 and map.size == twin.size
   claim every key: Int { map.value_at(key) == twin.value_at(key) }
+  claim twin.lost_range(low, high, old twin)
 
   var one_by_one = 0
   for key in 0..twin.max_key() + 1 {
@@ -315,7 +316,15 @@ pub proof fn keyed_whole_walks_are_ranges(map: KeyedMap<i16, Text>) {
   claim identical(map.downward(), map.downward_in(none, none))
 }
 
-// Making these calls here has their own claims proved for any conversion.
+// A call's own claims are only proved for any conversion if code makes it, as these two do.
+pub fn keyed_search(map: KeyedMap<i16, Text>, low: i16, high: i16) {
+  claim fails == not map.accepts_range(low, high)
+
+  _ = (map.has(low), map.is_empty(), map.max_int())
+  _ = (map.minimum(), map.maximum(), map.successor(low), map.predecessor(high))
+  _ = (map.first_in(low, high), map.last_in(low, high), map.at_or_above(low), map.at_or_below(high))
+}
+
 pub fn keyed_empty_out(edit map: KeyedMap<i16, Text>, low: i16?, high: i16?) {
   claim fails == not map.accepts_range(low, high)
   claim if succeeds { map.is_empty() }
