@@ -1,8 +1,8 @@
 # veb
 An ordered map for small integer keys, built as a van Emde Boas tree. It finds the next or previous
 key without searching through its entries, as a packet scheduler or an order book needs to. The
-steps that a call takes are bounded by the logarithm of the key's width, however many entries there
-are.
+steps that it takes to find, store or remove an entry are bounded by the logarithm of the key's
+width, however many entries there are.
 
 Add it to a project with `stet add PATH_TO_THIS_FOLDER local/veb`, and then:
 
@@ -14,10 +14,8 @@ fn main() {
   tasks.insert(500, "backup")
   tasks.insert(7, "alarm")
 
-  var next = tasks.minimum()
-  while next is some(entry) {
+  for entry in tasks.upward() {
     Console.print("{entry.key}: {entry.value}")  // "7: alarm", and then "500: backup"
-    next = tasks.successor(entry.key)
   }
 
   tasks.insert(70_000, "stray") catch e { Console.print("refused: {e}") }
@@ -37,15 +35,56 @@ fn main() {
 Every call that takes a key fails with `OutOfRange` if the key is below 0 or above `max_key()`.
 A refused `insert` drops its value. If you can't afford to lose it, check the key first.
 
+## Ranges
+A range is a low end and then a high end, and includes both. Neither has to be in the map, and `none`
+leaves an end open. If the low end is above the high end, the range is empty.
+
+```stet
+import local/veb { VebMap }
+
+fn main() {
+  var offers = VebMap<Int>.new(16)  // The shares on offer at each price.
+  for (price, shares) in [(95, 120), (100, 300), (104, 75), (250, 10)] {
+    offers.insert(price, shares)
+  }
+
+  for level in offers.downward_in(100, 110) {
+    Console.print("{level.value} at {level.key}")  // "75 at 104", and then "300 at 100"
+  }
+
+  if offers.take_first_in(none, 100) is some(best) {
+    Console.print("bought {best.value} at {best.key}")  // "bought 120 at 95"
+  }
+
+  canceled = offers.remove_all_in(104, none)
+  Console.print("canceled {canceled}")  // "canceled 2"
+}
+```
+
+| Call | Short forms | What it does |
+|-|-|-|
+| `first_in(low, high)`, `last_in(low, high)` | `at_or_above(key)`, `at_or_below(key)` | Return the first or last entry, with a borrowed `value`, or none. |
+| `upward_in(low, high)`, `downward_in(low, high)` | `upward()`, `downward()` | Lend each entry in turn to a `for` loop, which can stop at any point. The low end comes first in both. |
+| `take_first_in(low, high)`, `take_last_in(low, high)` | `take_minimum()`, `take_maximum()` | Delete the first or last entry, and return its `key` and `value` as a `TakenEntry` that you can keep, or none. |
+| `remove_all_in(low, high)` | `clear()` | Deletes the entries, releases their values at once, and returns how many there were. |
+
+An end that's outside the map's keys fails with `OutOfRange` before anything is lent or changed, even
+if the range would be empty. If both are, the failure names the low end. The calls that take no key
+can't fail.
+
+Finding or taking an entry has the same bound on its steps as a call on one key. A walk or a removal
+may take that much once, and again for each entry that it visits. Neither the span of the range nor
+the entries outside it add to that.
+
 ## Other types of key
 A `KeyedMap` takes a conversion that gives smaller keys smaller integers, and different keys
 different ones. It can't check that, and treats two keys that share an integer as the same key, so
-the later replaces the earlier. It has the calls in the table from `insert` to `predecessor`, and
-`size()` and `is_empty()`. To check a key first, compare its integer with `max_int()`, the largest
-that the map's `width()` allows.
+the later replaces the earlier. It has the calls in the first table from `insert` to `predecessor`,
+`size()`, `is_empty()` and all the calls on ranges, whose ends are your own keys. To check a key
+first, see that its integer is from 0 to `max_int()`, the largest that the map's `width()` allows.
 
-Its searches return a `KeyedEntry`, which borrows the key too. To keep a key such as a Text after
-you change the map, write `key = copy entry.key` first.
+Its searches and walks give a `KeyedEntry`, which borrows the key too. To keep a key such as a Text
+after you change the map, write `key = copy entry.key` first.
 
 ```stet
 import local/veb/keyed { KeyedMap }
@@ -100,13 +139,22 @@ These hold at every width, for every set of keys.
   each search.
 - A call refuses a key exactly when it's out of range, and then changes nothing. A `VebMap`'s
   refusal names that key and the largest one allowed.
+- The first and last entries in a range are those that a plain sorted list has between its ends, and
+  none only if it has none. A walk in either direction meets each of those entries once, in order,
+  and no others.
+- Taking an entry returns that first or last one, with its value, and removes nothing else.
+- Removing a range leaves every key's value, and the size, as removing its keys one by one would,
+  and returns how many there were. `clear` does that for the whole map.
+- A range is refused exactly when one of its ends is out of range, and then nothing changes. A
+  `VebMap`'s refusal names the low end if that's out of range, and otherwise the high end.
 - No call panics, given a width of 0 to 28.
-- A `VebMap`'s lookup, insertion, deletion and four searches always end, and never allocate.
+- A `VebMap`'s lookup, insertion, deletion, searches and calls on ranges always end, and never
+  allocate. That includes each step of a walk.
 
-A `KeyedMap` is proved to store, change, find, refuse and remove its entries in the same way, in the
-order of their keys' integers. If the conversion keeps the keys in order, that's the keys' own order.
-That its calls end and never allocate is proved for one program, test/keyed_calls.stet, whose keys
-and values are Texts.
+A `KeyedMap` is proved to store, change, find, walk, take, refuse and remove its entries in the same
+way, in the order of their keys' integers. If the conversion keeps the keys in order, that's the
+keys' own order. That its calls end and never allocate is proved for one program,
+test/keyed_calls.stet, whose keys and values are Texts.
 
 ## Where the proofs stop
 - They're checked for the types that the package itself uses, such as Int and Text values. For i16
@@ -124,8 +172,14 @@ and values are Texts.
   single calls on empty, sparse and crowded maps of 6 to 28 bits, and allows a fixed amount for each
   doubling of the width. Another test counts the calls between the levels that a summary is built
   from, as trees of one to four of them fill and empty, and allows at most six for each.
-- **The key and the range that a `KeyedMap`'s `OutOfRange` reports.** It passes on a `VebMap`'s.
+- **That a range's cost depends only on the entries that it visits.** test/range_steps.stet counts
+  work on the same maps. It allows a search or a take the same amount, and a walk or a removal that
+  much more for each entry. test/range_times.stet times a million walks and clears of a 28-bit map
+  with two far keys, and a million walks of a full 16-bit map that stop early.
+- **When values are released:** at once by a removal of a range, and by a refused `insert`.
+- **The key and the range that a `KeyedMap`'s `OutOfRange` reports,** and so which end of a range it
+  names. It passes on a `VebMap`'s.
 
 Both kinds of map are also compared with a plain sorted list in random runs, at widths of up to 25
-bits, and a script fills the widest map with all of its keys. Another adds the package to new
-programs and libraries, and releases them.
+bits, and a script fills the widest map with all of its keys, walks it and empties it. Another adds
+the package to new programs and libraries, and releases them.

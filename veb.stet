@@ -1,7 +1,8 @@
 // An ordered map for small integer keys, built as a van Emde Boas tree.
 //
-// The steps that a call takes are bounded by the logarithm of the key width, however many entries
-// there are. In return, a map lays out room for every possible key when it's made.
+// The steps that a call takes for each entry that it visits are bounded by the logarithm of the key
+// width, however many entries there are. In return, a map lays out room for every possible key when
+// it's made.
 
 pub module
 

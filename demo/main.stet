@@ -45,11 +45,17 @@ fn find_price_levels() {
     Console.print("nearest below $101.00: {level.value} shares at ${level.key}")
   }
 
-  var next = offers.minimum()
-  while next is some(level) {
+  for level in offers.upward() {
     Console.print("offered: {level.value} shares at ${level.key}")
-    next = offers.successor(level.key)
   }
+
+  // A buyer takes every offer up to a limit, the best first.
+  while offers.take_first_in(none, 101.25) is some(level) {
+    Console.print("bought: {level.value} shares at ${level.key}")
+  }
+
+  canceled = offers.remove_all_in(103.00, none)
+  Console.print("levels canceled from $103.00 up: {canceled}")
 }
 
 fn main() {
