@@ -201,3 +201,25 @@ test "a taken entry has the key that was stored, and outlives the map" {
   expect taken.map(entry => "{entry.key.owner}, {entry.value.owner}")
     == ["key 2, value 2", "key 1, value 1", "key 3, value 3", "key 5, value 5"]
 }
+
+test "a value that's none is still an entry of its range" {
+  var map = VebMap<Int?>.new(4)
+  nothing: Int? = none
+  for key in 1..=3 { map.insert(key, nothing) }
+  expect map.first_in(2, 9)?.key == 2 and map.upward().count() == 3
+  expect map.take_minimum() is some(entry) and entry.key == 1 and entry.value is none
+  expect map.clear() == 2
+}
+
+fn unranked_last(rank: u8?) -> Int { rank.map(number => Int(number)) else 256 }
+
+test "a key that's none isn't mistaken for an open end" {
+  var map = KeyedMap<u8?, Text>.new(9, unranked_last)
+  unranked: u8? = none
+  map.insert(3, "third")
+  map.insert(unranked, "unranked")
+  expect map.first_in(none, none)?.value == "third"
+  expect map.first_in(some(unranked), none)?.value == "unranked"
+  expect map.at_or_above(unranked)?.value == "unranked"
+  expect map.remove_all_in(some(unranked), some(unranked)) == 1 and map.has(3)
+}
