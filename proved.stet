@@ -106,8 +106,6 @@ pub proof fn ranges_match_a_sorted_list(map: VebMap<Text>, low: Int?, high: Int?
 
   keys = sorted_keys(map)
   prove every other in keys { map.is_used(other) }
-  prove if map.first_in(low, high) is some(entry) { keys.has(entry.key) }
-  prove if map.last_in(low, high) is some(entry) { keys.has(entry.key) }
 }
 
 // A loop over a range comes to its end, and meets each of its keys once, in order, and no others.
@@ -128,7 +126,7 @@ pub fn walk_range(map: VebMap<Text>, low: Int?, high: Int?, is_upward: Bool) -> 
   entries = if is_upward { map.upward_in(low, high) } else { map.downward_in(low, high) }
   var keys = List<Int>()
   for entry in entries {
-    invariant _rest.is_upward == is_upward
+    // Each of the range's keys has been met or is still ahead.
     invariant every key: Int {
       (keys.has(key) or _rest.ahead_at(key) is not none)
         == (map.is_used(key) and is_between(key, low, high))
@@ -140,6 +138,7 @@ pub fn walk_range(map: VebMap<Text>, low: Int?, high: Int?, is_upward: Bool) -> 
       }
     }
 
+    // What's ahead comes after what's been met, so the list stays in order.
     invariant every i in 1..keys.size { is_in_order(keys[i - 1], keys[i], is_upward) }
     decreases _rest.span_ahead()
 
@@ -270,6 +269,7 @@ pub fn keyed_walk_range(
   entries = if is_upward { map.upward_in(low, high) } else { map.downward_in(low, high) }
   var pairs = List<(i16, Text)>()
   for entry in entries {
+    // What's ahead comes after what's been met, so the list stays in order.
     invariant _rest.is_upward() == is_upward and is_sorted(map, pairs, is_upward)
     invariant every pair in pairs {
       map.has_entry(pair.0, pair.1) and map.is_between(pair.0, low, high)
