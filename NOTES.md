@@ -1,16 +1,20 @@
 # Notes
 
 ## Open questions
-None.
+- What should moving an entry to the key that it already has report? None of the three outcomes
+  names that. It's reported as a move to a free key, as a removal and then an insertion would find:
+  the entry stays, the size is as it was, and nothing is handed back. In a `KeyedMap` that goes for
+  any two keys that share an integer, and the entry then shows the new key.
 
 ## Rules that must always hold
-1. A key gives me the value that I last stored under it, until I remove it. Nothing that I do to
-   another key changes that.
+1. A key gives me the value that I last stored under it or moved to it, until I remove it or
+   move it away. No call that's only about other keys changes that.
 2. The minimum, maximum, successor and predecessor are those of a plain sorted list of my entries:
    none is skipped, and none that I removed comes back.
 3. If I insert a new key and then remove it, the map holds what it held before.
 4. A key that's out of range is refused, even by a lookup or a search, and nothing changes. So is an
-   end of a range, even if the range would be empty. No key that's in range is refused.
+   end of a range, even if the range would be empty, and either key of a move, even if there's
+   nothing to move. No key that's in range is refused.
 5. No call about one entry gets slower as the map fills. Its steps are bounded by the logarithm of
    the key's width. All the memory that any call needs was laid out when the map was made.
 6. A range holds exactly the entries that a plain sorted list has between its ends, both included,
@@ -18,3 +22,7 @@ None.
 7. Taking or removing by range leaves the map as removing just those keys one by one would.
 8. A range's cost depends on the entries that I visit, never on its span or on the rest of the map.
    A walk or a removal may take the steps of rule 5 once, and again for each entry that it visits.
+9. After a move, the new key gives the very value that the old key gave, and every search and walk
+   finds it there. A move never loses a value: one that it displaces is handed back.
+10. A move has the same bound on its steps as an insertion or a removal, however far apart the keys
+    are, and doesn't allocate.
