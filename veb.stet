@@ -27,6 +27,13 @@ pub data Entry<K, V> { key: K, value: read V }
 // A key and its value, which have left the map and are the caller's to keep.
 pub data TakenEntry<K, V> { key: K, value: V }
 
+// What came of moving an entry to another key.
+pub type MoveOutcome<V> =
+  | moved
+  // The entry moved, and this is the value that the new key held, which is the caller's to keep.
+  | replaced(V)
+  | nothing_to_move
+
 pub type VebMap<V: Owned> {
   pub readonly width: Width,
   pub readonly size: Size,
@@ -117,6 +124,19 @@ pub inline fn VebMap.remove(edit self, key: Int) -> ignorable V? fails OutOfRang
   if not @is_filled(key) { return none }
 
   @vacate(key)
+}
+
+// Takes the value out from under one key, and stores it under another. An entry that's moved to its
+// own key stays there, and replaces nothing.
+pub inline fn VebMap.move(edit self, old_key: Int, new_key: Int) -> ignorable MoveOutcome<V>
+    fails OutOfRange {
+  // Both keys are checked first, since a refusal after the value had left would lose it.
+  @check_range(old_key)
+  @check_range(new_key)
+
+  value = @remove(old_key) else return :nothing_to_move
+  replaced = @insert(new_key, value) else return :moved
+  :replaced(replaced)
 }
 
 // The entry with the smallest key.

@@ -83,6 +83,19 @@ test "removing a range releases its values at once, and taking one doesn't"
   expect Seats.released == [3, 4, 1, 5] and taken.value.number == 2
 }
 
+test "a move releases no value, even if it's refused" with Seats = FakeSeats {} {
+  var holds = VebMap<Hold>.new(4)
+  for number in 1..=2 { _ = holds.insert(number, Hold { number }) }
+
+  expect holds.move(1, 16) fails OutOfRange { .. }
+  expect holds.move(5, 1) is :nothing_to_move
+  expect holds.move(1, 1) is :moved
+  expect holds.move(1, 3) is :moved
+  outcome = holds.move(3, 2)
+  expect Seats.released == []
+  expect outcome is :replaced(hold) and hold.number == 2 and holds.get(2)?.number == 1
+}
+
 expect "{OutOfRange { key: 16, max_key: 15 }}" == "key 16 is outside the map's range of 0 to 15"
 expect Width.of(-1) is none and Width.of(28) == 28 and Width.of(29) is none
 expect max_width <= KeyTree.max_width

@@ -21,6 +21,23 @@ fn Both.remove(edit self, key: Int) {
   @pairs.retain(pair => pair.0 != key)
 }
 
+fn Both.move(edit self, old_key: Int, new_key: Int) {
+  outcome = @map.move(old_key, new_key)
+  value = value_in(@pairs, old_key) else {
+    expect outcome == :nothing_to_move
+    return
+  }
+
+  if new_key != old_key and value_in(@pairs, new_key) is some(held) {
+    expect outcome == :replaced(held)
+  } else {
+    expect outcome == :moved
+  }
+
+  @pairs.retain(pair => pair.0 != old_key and pair.0 != new_key)
+  @pairs.insert(@pairs.count(pair => pair.0 < new_key), (new_key, value))
+}
+
 fn Both.change_in_place(edit self, key: Int, mask: u8) {
   if edit @map.get(key) is some(value) { value ^= mask }
   if edit @pairs.first_where(pair => pair.0 == key) is some(pair) { pair.1 ^= mask }
@@ -108,7 +125,13 @@ fn pair_of(entry: Entry<Int, u8>) -> Pair { (entry.key, copy entry.value) }
 const edge_keys = [0, 1, 63, 64, 4095, 4096, 4097, 8191, 8192, 16_383]
 
 type Pick = Int where 0 <= it < 10
-type Step = insert(Pick, u8) | remove(Pick) | change_in_place(Pick, u8) | insert_and_remove(Pick)
+
+type Step =
+  | insert(Pick, u8)
+  | remove(Pick)
+  | move(Pick, Pick)
+  | change_in_place(Pick, u8)
+  | insert_and_remove(Pick)
 
 test "any steps give a sorted list's answers" (steps: List<Step>) {
   var both = Both.new(14)
@@ -116,6 +139,7 @@ test "any steps give a sorted list's answers" (steps: List<Step>) {
     match step {
       :insert(pick, value) => both.insert(edge_keys[pick], value)
       :remove(pick) => both.remove(edge_keys[pick])
+      :move(from, to) => both.move(edge_keys[from], edge_keys[to])
       :change_in_place(pick, mask) => both.change_in_place(edge_keys[pick], mask)
 
       // The list is left out of this one, so the map has to end up as it was.
@@ -246,6 +270,24 @@ test "a long run of calls on ranges gives a sorted list's answers" {
     if step % 200 == 199 { both.clear() }
 
     for key in [low else 0, high else 0] { both.expect_same_answers(key) }
+    both.expect_same_walks()
+  }
+}
+
+test "a long run of moves gives a sorted list's answers" {
+  set_time_limit(120s)
+  width = each(0, 1, 6, 7, 12, 13, 18, 19, 24, 25)
+  var both = Both.new(width), rng = random.new(width)
+  for step in 0..500 {
+    // These are rare, so that a move often empties a block or is the first into one.
+    if step % 5 == 0 { both.insert(rng.below(1 << width), u8(rng.below(256))) }
+
+    stored = rng.choice(both.pairs)?.0 else 0
+    old_key = if rng.chance(0.8) { stored } else { both.nearby_key(edit rng) }
+    new_key = if rng.chance(0.8) { both.nearby_key(edit rng) } else { rng.below(1 << width) }
+    both.move(old_key, new_key)
+
+    for key in [old_key, new_key] { both.expect_same_answers(key) }
     both.expect_same_walks()
   }
 }

@@ -1,0 +1,91 @@
+// Examples of moving an entry to another key, as the package's users see them.
+
+import veb { Entry, OutOfRange, VebMap }
+
+fn four_letters() -> VebMap<Text> {
+  var map = VebMap<Text>.new(8)
+  for (key, letter) in [(0, "a"), (63, "b"), (64, "c"), (200, "d")] { map.insert(key, letter) }
+  map
+}
+
+fn shown(entry: Entry<Int, Text>?) -> Text {
+  entry.map(found => "{found.key}: {found.value}") else "none"
+}
+
+fn contents(map: VebMap<Text>) -> Text { map.upward().map(entry => shown(entry)).join(", ") }
+
+test "an entry moves to a free key, and leaves its old one empty" {
+  var map = four_letters()
+  expect map.move(63, 100) == :moved
+  expect not map.has(63) and map.size == 4
+  expect contents(map) == "0: a, 64: c, 100: b, 200: d"
+}
+
+test "a move hands back the value that the new key held" {
+  var map = four_letters()
+  expect map.move(64, 200) == :replaced("d")
+  expect map.size == 3 and shown(map.successor(63)) == "200: c"
+}
+
+test "if there's nothing to move, the new key keeps whatever it had" {
+  var map = four_letters()
+  expect map.move(5, 200) == :nothing_to_move
+  expect map.move(5, 6) == :nothing_to_move
+  expect map.get(200) == "d" and not map.has(6) and map.size == 4
+}
+
+test "the minimum can become the maximum, and move back" {
+  var map = four_letters()
+  expect map.move(0, 255) == :moved
+  expect shown(map.minimum()) == "63: b" and shown(map.maximum()) == "255: a"
+  expect map.move(255, 0) == :moved
+  expect contents(map) == "0: a, 63: b, 64: c, 200: d" and map.size == 4
+}
+
+test "a map's only entry can move between blocks" {
+  var map = VebMap<Text>.new(24)
+  map.insert(4095, "x")
+  expect map.move(4095, 16_777_215) == :moved
+  expect shown(map.minimum()) == "16777215: x" and shown(map.maximum()) == "16777215: x"
+  expect map.first_in(0, 16_777_214) is none
+  expect map.move(16_777_215, 4096) == :moved
+  expect shown(map.predecessor(16_777_215)) == "4096: x" and map.size == 1
+}
+
+test "moving a key to itself changes nothing" {
+  var map = four_letters()
+  expect map.move(64, 64) == :moved
+  expect map.move(5, 5) == :nothing_to_move
+  expect contents(map) == "0: a, 63: b, 64: c, 200: d" and map.size == 4
+}
+
+// These are an old key, a new key and the one that's named, for a map whose largest key is 255. It
+// has an entry at 64, and none at 5.
+const refused_moves: List<(Int, Int, Int)> = [
+  (64, 256, 256),
+  (64, -1, -1),
+  (5, 256, 256),
+  (256, 64, 256),
+  (-1, 5, -1),
+  (300, -1, 300),
+  (-1, 300, -1),
+  (256, 256, 256),
+  (Int.min_value(), Int.max_value(), Int.min_value()),
+  (64, Int.max_value(), Int.max_value()),
+]
+
+test "a key that's outside the map is refused, the old one first, and nothing changes" {
+  (old_key, new_key, key) = each(refused_moves)
+  var map = four_letters()
+  expect map.move(old_key, new_key) fails OutOfRange { key, max_key: 255 }
+  expect contents(map) == "0: a, 63: b, 64: c, 200: d" and map.size == 4
+}
+
+test "a value that's none is moved and handed back like any other" {
+  var map = VebMap<Int?>.new(4)
+  nothing: Int? = none
+  for key in [1, 2] { map.insert(key, nothing) }
+  expect map.move(1, 3) == :moved
+  expect map.move(3, 2) == :replaced(nothing)
+  expect map.has(2) and map.size == 1
+}
