@@ -2,7 +2,7 @@
 
 pub module
 
-import ./veb { Entry, OutOfRange, TakenEntry, VebMap, Walk, Width }
+import ./veb { Entry, MoveOutcome, OutOfRange, TakenEntry, VebMap, Walk, Width }
 
 // Its methods are VebMap's. They fail with OutOfRange if a key's integer doesn't fit the width.
 pub type KeyedMap<K: Owned, V: Owned> { to_int: fn(K) -> Int, entries: VebMap<Stored<K, V>> }
@@ -88,6 +88,21 @@ pub inline fn KeyedMap.remove(edit self, key: K) -> ignorable V? fails OutOfRang
 
   removed = try @entries.remove(@to_int(key))
   removed.value
+}
+
+// The moved entry keeps `new_key` in place of the key that it had, even if they share an integer.
+pub inline fn KeyedMap.move(edit self, old_key: K, take new_key: K) -> ignorable MoveOutcome<V>
+    fails OutOfRange {
+  (from, to) = (@to_int(old_key), @to_int(new_key))
+  outcome: MoveOutcome<V> = match take @entries.move(from, to) {
+    :nothing_to_move => return :nothing_to_move
+    :moved => :moved
+    :replaced(stored) => :replaced(stored.value)
+  }
+
+  edit moved = @entries.get(to) else panic("a moved entry is under its new key")
+  moved.key = new_key
+  outcome
 }
 
 pub inline fn KeyedMap.minimum(self) -> KeyedEntry<K, V>? {

@@ -17,6 +17,23 @@ fn Both.remove(edit self, key: K) {
   @pairs.retain(pair => pair.0 != key)
 }
 
+fn Both.move(edit self, old_key: K, new_key: K) {
+  outcome = @map.move(old_key, new_key)
+  value = @listed_value(old_key) else {
+    expect outcome == :nothing_to_move
+    return
+  }
+
+  if new_key != old_key and @listed_value(new_key) is some(held) {
+    expect outcome == :replaced(held)
+  } else {
+    expect outcome == :moved
+  }
+
+  @pairs.retain(pair => pair.0 != old_key and pair.0 != new_key)
+  @pairs.insert(@pairs.count(pair => pair.0 < new_key), (new_key, value))
+}
+
 fn Both.change_in_place(edit self, key: K, mask: u8) {
   if edit @map.get(key) is some(value) { value ^= mask }
   if edit @pairs.first_where(pair => pair.0 == key) is some(pair) { pair.1 ^= mask }
@@ -91,6 +108,7 @@ fn pair_of<K: Owned + Copy>(entry: KeyedEntry<K, u8>) -> (K, u8) {
 type Step =
   | insert(i8, u8)
   | remove(i8)
+  | move(i8, i8)
   | change_in_place(i8, u8)
   | take_first_in(i8?, i8?)
   | take_last_in(i8?, i8?)
@@ -110,6 +128,7 @@ test "signed keys give a sorted list's answers" (
     match step {
       :insert(key, value) => both.insert(key, value)
       :remove(key) => both.remove(key)
+      :move(from, to) => both.move(from, to)
       :change_in_place(key, mask) => both.change_in_place(key, mask)
       :take_first_in(from, to) => both.take_first_in(from, to)
       :take_last_in(from, to) => both.take_last_in(from, to)
@@ -158,6 +177,19 @@ test "wide signed keys give a sorted list's answers, with each kind of summary" 
   }
 }
 
+// The steps above seldom move a key that has an entry.
+test "a long run of moves gives a sorted list's answers" {
+  var both = Both { map: KeyedMap<i8, u8>.new(8, shifted) }, rng = random.new(1)
+  for _ in 0..500 {
+    both.insert(i8(rng.below(32) - 16), u8(rng.below(256)))
+    (old_key, new_key) = (i8(rng.below(32) - 16), i8(rng.below(32) - 16))
+    both.move(old_key, new_key)
+
+    for key in [old_key, new_key] { both.expect_same_answers(key) }
+    both.expect_same_walks()
+  }
+}
+
 data Time { hour: Int, minute: Int }
 
 fn minute_of_day(time: Time) -> Int { time.hour * 60 + time.minute }
@@ -201,12 +233,21 @@ test "two keys that share an integer are the same key" {
   expect alarms.size() == 1 and alarms.minimum()?.key == Time { hour: 7, minute: 30 }
 }
 
+test "a move between two keys that share an integer keeps the value, and shows the new key" {
+  var alarms = KeyedMap<Time, Text>.new(5, hour_of_day)
+  alarms.insert(Time { hour: 7, minute: 0 }, "wake")
+  expect alarms.move(Time { hour: 7, minute: 15 }, Time { hour: 7, minute: 30 }) == :moved
+  expect alarms.size() == 1 and alarms.minimum()?.value == "wake"
+  expect alarms.minimum()?.key == Time { hour: 7, minute: 30 }
+}
+
 test "no call allocates, if the keys own no memory" {
   var map = KeyedMap<i8, u8>.new(8, shifted)
   allocated = sim.bytes_allocated(() => {
     for key in [i8(5), -7, 5] { map.insert(key, 1) }
     _ = (map.has(5), map.get(5), map.minimum(), map.maximum())
     _ = (map.successor(0), map.predecessor(0))
+    _ = (map.move(5, 6), map.move(6, 5), map.move(6, 5))
     for key in [i8(5), -7, 5] { map.remove(key) }
   })
 
@@ -219,4 +260,38 @@ test "finding the minimum doesn't copy its key" {
   var map = KeyedMap<Text, u8>.new(8, first_byte)
   map.insert("a".repeat(1000), 1)
   expect sim.bytes_allocated(() => { _ = map.minimum() }) == 0
+}
+
+port Desk {
+  hand_in(name: Str)
+}
+
+unique type Pass { floor: Int, name: Text } cleanup Desk.hand_in(name)
+
+type FakeDesk { handed_in: List<Text> = [] }
+
+FakeDesk is Desk {
+  fn hand_in(edit self, name: Str) { @handed_in.push(name) }
+}
+
+fn floor_of(pass: Pass) -> Int { pass.floor }
+
+test "a move releases the keys that the map no longer needs, and no value" with Desk = FakeDesk {} {
+  var map = KeyedMap<Pass, Pass>.new(4, floor_of)
+  for floor in 1..=2 {
+    _ = map.insert(Pass { floor, name: "key {floor}" }, Pass { floor, name: "value {floor}" })
+  }
+
+  (first, third) = (Pass { floor: 1, name: "lent" }, Pass { floor: 3, name: "lent" })
+  expect map.move(first, Pass { floor: 16, name: "refused" }) fails OutOfRange { .. }
+  expect map.move(third, Pass { floor: 2, name: "unused" }) is :nothing_to_move
+  expect Desk.handed_in == ["refused", "unused"] and map.maximum()?.key.name == "key 2"
+
+  expect map.move(first, Pass { floor: 3, name: "key 3" }) is :moved
+  expect Desk.handed_in[2..] == ["key 1"]
+
+  outcome = map.move(third, Pass { floor: 2, name: "new key 2" })
+  expect Desk.handed_in[3..].sorted() == ["key 2", "key 3"]
+  expect outcome is :replaced(value) and value.name == "value 2"
+  expect map.upward().map(entry => "{entry.key.name}, {entry.value.name}") == ["new key 2, value 1"]
 }

@@ -1,6 +1,7 @@
 // Examples of moving an entry to another key, as the package's users see them.
 
 import veb { Entry, OutOfRange, VebMap }
+import veb/keyed { KeyedMap }
 
 fn four_letters() -> VebMap<Text> {
   var map = VebMap<Text>.new(8)
@@ -52,6 +53,21 @@ test "a map's only entry can move between blocks" {
   expect shown(map.predecessor(16_777_215)) == "4096: x" and map.size == 1
 }
 
+type Usd = Decimal(2)
+
+fn cents(price: Usd) -> Int { price.units }
+
+test "an exchange reprices its quotes, and a walk shows their new prices" {
+  var quotes = KeyedMap<Usd, Int>.new(20, cents)
+  quotes.insert(99.50, 120)
+  quotes.insert(101.25, 300)
+  quotes.insert(104.00, 75)
+  expect quotes.move(104.00, 99.25) == :moved
+  expect quotes.move(99.50, 101.25) == :replaced(300)
+  expect quotes.downward().map(level => "{level.key}: {level.value}")
+    == ["101.25: 120", "99.25: 75"]
+}
+
 test "moving a key to itself changes nothing" {
   var map = four_letters()
   expect map.move(64, 64) == :moved
@@ -79,6 +95,16 @@ test "a key that's outside the map is refused, the old one first, and nothing ch
   var map = four_letters()
   expect map.move(old_key, new_key) fails OutOfRange { key, max_key: 255 }
   expect contents(map) == "0: a, 63: b, 64: c, 200: d" and map.size == 4
+}
+
+fn same(key: Int) -> Int { key }
+
+test "a KeyedMap refuses the same keys" {
+  (old_key, new_key, key) = each(refused_moves)
+  var map = KeyedMap<Int, Text>.new(8, same)
+  map.insert(64, "c")
+  expect map.move(old_key, new_key) fails OutOfRange { key, max_key: 255 }
+  expect map.upward().map(entry => "{entry.key}: {entry.value}") == ["64: c"]
 }
 
 test "a value that's none is moved and handed back like any other" {
