@@ -29,8 +29,9 @@ const three_keys = "for key in [0, TOP / 2, TOP] \{ map.insert(key, true) }"
 // A crowd of keys in the first quarter shows a call that slows down as the map fills.
 const crowd = "{two_ends}; for i in 0..5000 \{ map.insert(i * 7919 % TOP / 4, true) }"
 
-// The code of a call on `map`. KEY stands for 0, TOP / 2 and TOP. RANGE stands for two ranges that
-// end just below TOP: one from 1, and a wide, empty one that has the crowd outside it.
+// The code of a call on `map`, which may use TOP too. KEY stands for 0, TOP / 2 and TOP. RANGE
+// stands for two ranges that end just below TOP: one from 1, and a wide, empty one that has the
+// crowd outside it.
 pub type Call =
   | single(Text)
   // This returns the number of entries that it visited, and is allowed more work for each.
@@ -60,6 +61,7 @@ fn line_for(call: Call, top: Int) -> Text {
   }
 
   "  map.{code}"
+    .replace("TOP", "{top}")
     .replace("KEY", "each(0, {top / 2}, {top})")
     .replace("RANGE", "each(1, {top / 2 + 1}), {top - 1}")
 }

@@ -1,0 +1,13 @@
+// Holds a move to the same work as an insertion or a removal, however far apart its keys are.
+
+import ./work/counting
+
+fn main() {
+  // Choosing a KEY and printing an outcome both count as work, and are no part of the move. So each
+  // call has one KEY, as an insertion does, and gives a Bool.
+  counting.check_on_every_map([
+    :single("move(0, KEY) is :moved"),
+    :single("move(TOP / 2, KEY) is :moved"),
+    :single("move(TOP, KEY) is :moved"),
+  ])
+}
