@@ -47,6 +47,29 @@ pub fn insert_then_remove(edit map: VebMap<Text>, key: Int, value: Str) -> Text?
   map.remove(key)
 }
 
+// Whatever keys a move is given, each value is still in the map afterward or is handed back.
+pub fn move_or_give_up(edit map: VebMap<Text>, old_key: Int, new_key: Int) -> Text? {
+  claim succeeds and map.size + Int(result is not none) == old map.size
+  claim every key: Int {
+    if (old map).value_at(key) is some(value) {
+      map.value_at(key) == value or map.value_at(new_key) == value or result == value
+    }
+  }
+
+  outcome = map.move(old_key, new_key) catch _ { return none }
+  if outcome is :replaced(value) { value } else { none }
+}
+
+// Moving an entry to a free key and back restores every key's value.
+pub fn move_and_move_back(edit map: VebMap<Text>, home: Int, away: Int) {
+  proved require map.is_used(home) and map.accepts(away) and not map.is_used(away)
+  claim succeeds and map.size == old map.size
+  claim every key: Int { map.value_at(key) == (old map).value_at(key) }
+
+  map.move(home, away)
+  map.move(away, home)
+}
+
 // The plain sorted list of a map's keys, which is found by trying each one in turn.
 spec fn sorted_keys(map: VebMap<Text>) -> [Int] {
   opaque

@@ -130,6 +130,23 @@ pub inline fn VebMap.remove(edit self, key: Int) -> ignorable V? fails OutOfRang
 // own key stays there, and replaces nothing.
 pub inline fn VebMap.move(edit self, old_key: Int, new_key: Int) -> ignorable MoveOutcome<V>
     fails OutOfRange {
+  claim fails == not (@accepts(old_key) and @accepts(new_key))
+  claim if fails OutOfRange(refusal) {
+    refusal == @refusal_of(if @accepts(old_key) { new_key } else { old_key })
+  }
+
+  claim if fails or not (old self).is_used(old_key) { identical(self, old self) }
+  claim if succeeds { (old self).is_outcome_of_move(result, old_key, new_key) }
+  claim if succeeds and (old self).is_used(old_key) {
+    identical(@value_at(new_key), (old self).value_at(old_key))
+      and (old_key == new_key or not @is_used(old_key))
+  }
+
+  claim if succeeds { @size == old @size - Int(result is :replaced(_)) }
+  claim @differs_only_at_pair(old_key, new_key, old self)
+  claim terminates
+  claim never allocates
+
   // Both keys are checked first, since a refusal after the value had left would lose it.
   @check_range(old_key)
   @check_range(new_key)
@@ -492,6 +509,27 @@ pub spec fn VebMap.has_entry(self, entry: Entry<Int, V>) -> Bool {
 pub spec fn VebMap.differs_only_at(self, key: Int, before: VebMap<V>) -> Bool {
   @width == before.width and every other: Int {
     other == key or identical(@value_at(other), before.value_at(other))
+  }
+}
+
+pub spec fn VebMap.differs_only_at_pair(self, one: Int, two: Int, before: VebMap<V>) -> Bool {
+  @width == before.width and every other: Int {
+    other == one or other == two or identical(@value_at(other), before.value_at(other))
+  }
+}
+
+// Whether a move that starts from this map should report `outcome`.
+pub spec fn VebMap.is_outcome_of_move(
+  self,
+  outcome: MoveOutcome<V>,
+  old_key: Int,
+  new_key: Int,
+) -> Bool {
+  match outcome {
+    :moved => @is_used(old_key) and (old_key == new_key or not @is_used(new_key))
+    :replaced(value) =>
+      @is_used(old_key) and old_key != new_key and identical(@value_at(new_key), some(value))
+    :nothing_to_move => not @is_used(old_key)
   }
 }
 
