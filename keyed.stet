@@ -93,6 +93,16 @@ pub inline fn KeyedMap.remove(edit self, key: K) -> ignorable V? fails OutOfRang
 // The moved entry keeps `new_key` in place of the key that it had, even if they share an integer.
 pub inline fn KeyedMap.move(edit self, old_key: K, take new_key: K) -> ignorable MoveOutcome<V>
     fails OutOfRange {
+  claim fails == not (@accepts(old_key) and @accepts(new_key))
+  claim if fails or not (old self).is_used(old_key) { identical(self, old self) }
+  claim if succeeds { (old self).is_outcome_of_move(result, old_key, new_key) }
+  claim if succeeds and (old self).value_at(old_key) is some(value) {
+    @has_entry(new_key, value) and (@is_same(old_key, new_key) or not @is_used(old_key))
+  }
+
+  claim if succeeds { @size() == (old self).size() - Int(result is :replaced(_)) }
+  claim @differs_only_at_pair(old_key, new_key, old self)
+
   (from, to) = (@to_int(old_key), @to_int(new_key))
   outcome: MoveOutcome<V> = match take @entries.move(from, to) {
     :nothing_to_move => return :nothing_to_move
@@ -305,6 +315,10 @@ pub spec fn KeyedMap.is_before(self, key: K, other: K) -> Bool {
   @number_of(key) < @number_of(other)
 }
 
+pub spec fn KeyedMap.is_same(self, key: K, other: K) -> Bool {
+  @number_of(key) == @number_of(other)
+}
+
 pub spec fn KeyedMap.accepts(self, key: K) -> Bool { @entries.accepts(@number_of(key)) }
 
 pub spec fn KeyedMap.is_used(self, key: K) -> Bool { @entries.is_used(@number_of(key)) }
@@ -321,6 +335,27 @@ pub spec fn KeyedMap.has_entry(self, key: K, value: V) -> Bool {
 
 pub spec fn KeyedMap.differs_only_at(self, key: K, before: KeyedMap<K, V>) -> Bool {
   identical(@to_int, before.to_int) and @entries.differs_only_at(@number_of(key), before.entries)
+}
+
+pub spec fn KeyedMap.differs_only_at_pair(self, one: K, two: K, before: KeyedMap<K, V>) -> Bool {
+  identical(@to_int, before.to_int)
+    and @entries.differs_only_at_pair(@number_of(one), @number_of(two), before.entries)
+}
+
+// Whether a move that starts from this map should report `outcome`.
+pub spec fn KeyedMap.is_outcome_of_move(
+  self,
+  outcome: MoveOutcome<V>,
+  old_key: K,
+  new_key: K,
+) -> Bool {
+  match outcome {
+    :moved => @is_used(old_key) and (@is_same(old_key, new_key) or not @is_used(new_key))
+    :replaced(value) => @is_used(old_key)
+      and not @is_same(old_key, new_key)
+      and identical(@value_at(new_key), some(value))
+    :nothing_to_move => not @is_used(old_key)
+  }
 }
 
 pub spec fn KeyedMap.is_between(self, key: K, low: K?, high: K?) -> Bool {

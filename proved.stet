@@ -239,6 +239,29 @@ pub fn keyed_insert_then_remove(edit map: KeyedMap<i16, Text>, key: i16, value: 
   map.remove(key)
 }
 
+pub fn keyed_move_or_give_up(edit map: KeyedMap<i16, Text>, old_key: i16, new_key: i16) -> Text? {
+  claim succeeds and map.size() + Int(result is not none) == (old map).size()
+  claim every key: i16 {
+    if (old map).value_at(key) is some(value) {
+      map.value_at(key) == value or map.value_at(new_key) == value or result == value
+    }
+  }
+
+  outcome = map.move(old_key, new_key) catch _ { return none }
+  if outcome is :replaced(value) { value } else { none }
+}
+
+// A search finds a moved entry under the user's new key, with the value that it had.
+pub fn keyed_move_then_search(edit map: KeyedMap<i16, Text>, old_key: i16, new_key: i16) {
+  proved require map.is_valid() and map.is_used(old_key) and map.accepts(new_key)
+  claim succeeds and map.is_valid()
+  claim map.at_or_above(new_key) is some(entry)
+    and entry.key == new_key
+    and entry.value == (old map).value_at(old_key)
+
+  map.move(old_key, new_key)
+}
+
 // If a conversion keeps its keys in order, then the searches go by the keys' own order.
 pub proof fn keyed_searches_go_by_key(map: KeyedMap<i16, Text>, key: i16, used: i16) {
   require map.is_valid(), map.accepts(key), map.is_used(used)

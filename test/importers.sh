@@ -23,6 +23,7 @@ pub fn make_every_call(number: Int, name: Text) fails OutOfRange {
   if edit map.get(number) is some(order) { order.shares = 2 }
   _ = (map.has(number), map.size, map.is_empty(), map.width, map.max_key())
   _ = (map.minimum(), map.maximum(), map.successor(number), map.predecessor(number))
+  if map.move(number, 7) is :replaced(order) { _ = order.shares }
   map.remove(number)
   _ = (map.first_in(number, none), map.last_in(none, number))
   _ = (map.at_or_above(number), map.at_or_below(number))
@@ -40,6 +41,7 @@ pub fn make_every_call(number: Int, name: Text) fails OutOfRange {
   if edit keyed.get(name) is some(order) { order.shares = 2 }
   _ = (keyed.has(name), keyed.size(), keyed.is_empty(), keyed.width(), keyed.max_int())
   _ = (keyed.minimum(), keyed.maximum(), keyed.successor(name), keyed.predecessor(name))
+  if keyed.move(name, "Bob") is :replaced(order) { _ = order.shares }
   keyed.remove(name)
   _ = (keyed.first_in(name, none), keyed.last_in(none, name))
   _ = (keyed.at_or_above(name), keyed.at_or_below(name))

@@ -22,6 +22,13 @@ fn make_every_call(
   map.remove(key)
 }
 
+fn make_a_move(edit map: KeyedMap<Text, Text>, old_key: Text, take new_key: Text) {
+  claim terminates
+  claim never allocates
+
+  map.move(old_key, new_key)
+}
+
 fn make_every_call_on_a_range(edit map: KeyedMap<Text, Text>, low: Text, high: Text) {
   claim terminates
   claim never allocates
@@ -42,5 +49,6 @@ fn take_a_step(take walk: KeyedWalk<Text, Text>) { _ = walk.next() }
 fn main() {
   var map = KeyedMap<Text, Text>.new(4, name_length)
   make_every_call(edit map, "gull", "heron", "wader")
+  make_a_move(edit map, "heron", "tern")
   make_every_call_on_a_range(edit map, "gull", "plover")
 }
