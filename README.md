@@ -1,8 +1,8 @@
 # veb
 An ordered map for small integer keys, built as a van Emde Boas tree. It finds the next or previous
 key without searching through its entries, as a packet scheduler or an order book needs to. The
-steps that it takes to find, store or remove an entry are bounded by the logarithm of the key's
-width, however many entries there are.
+steps that it takes to find, store, move or remove an entry are bounded by the logarithm of the
+key's width, however many entries there are.
 
 Add it to a project with `stet add PATH_TO_THIS_FOLDER local/veb`, and then:
 
@@ -27,6 +27,7 @@ fn main() {
 | `VebMap<V>.new(width)` | Makes an empty map for keys of 0 to 28 bits. Check a width that comes from input with `Width.of(n)`, since any other panics. |
 | `insert(key, value)` | Stores a value, and returns the one that it replaced, if any. |
 | `remove(key)` | Deletes a key, and returns its value, if any. |
+| `move(old_key, new_key)` | Moves an entry to another key, and returns a `MoveOutcome`, as shown below. |
 | `get(key)`, `has(key)` | Look a key up. You can change the value in place. |
 | `minimum()`, `maximum()` | Return the first or last entry, as a `key` and a borrowed `value`, or none. |
 | `successor(key)`, `predecessor(key)` | Return the nearest entry strictly above or below a key, or none. The key needn't be in the map. |
@@ -34,6 +35,35 @@ fn main() {
 
 Every call that takes a key fails with `OutOfRange` if the key is below 0 or above `max_key()`.
 A refused `insert` drops its value. If you can't afford to lose it, check the key first.
+
+## Moving an entry
+A move takes the value out from under the old key, which is left empty, and stores it under the new
+one. The value is never copied.
+
+```stet
+import local/veb { VebMap }
+
+fn main() {
+  var tasks = VebMap<Text>.new(16)
+  tasks.insert(500, "backup")
+  tasks.insert(7, "alarm")
+
+  match take tasks.move(500, 7) {
+    :moved => Console.print("promoted")
+    :replaced(task) => Console.print("promoted in place of {task}")  // "promoted in place of alarm"
+    :nothing_to_move => Console.print("nothing was waiting")
+  }
+}
+```
+
+| Outcome | What happened |
+|-|-|
+| `:moved` | The entry moved, and the new key was free. The size is as it was. An entry that's moved to its own key stays there, and reports this too. |
+| `:replaced(value)` | The entry moved, and this is the value that the new key held, for you to keep. The size is one less. |
+| `:nothing_to_move` | The old key had no entry, and nothing changed. |
+
+If either key is out of range, the move fails with `OutOfRange` and the entry stays where it was.
+That's so even if there's nothing to move. If both are, the failure names the old key.
 
 ## Ranges
 A range is a low end and then a high end, and includes both. Neither has to be in the map, and `none`
@@ -83,6 +113,11 @@ the later replaces the earlier. It has the calls in the first table from `insert
 `size()`, `is_empty()` and all the calls on ranges, whose ends are your own keys. To check a key
 first, see that its integer is from 0 to `max_int()`, the largest that the map's `width()` allows.
 
+Its `move` borrows the old key and takes the new one, as `insert` takes its key. The entry then
+shows the new key, even if the two share an integer. The keys that were stored for the moved entry
+and for one that it replaced are dropped. So is the new key, if the move is refused or has nothing
+to move.
+
 Its searches and walks give a `KeyedEntry`, which borrows the key too. To keep a key such as a Text
 after you change the map, write `key = copy entry.key` first.
 
@@ -129,8 +164,8 @@ To time one, run `stet build bench/loads/main.stet -o tmp/loads && tmp/loads NAM
 
 ## What's proved
 These hold at every width, for every set of keys.
-- A new map is empty. `get` gives the value that was last stored under a key, until it's removed.
-  `insert` and `remove` return the earlier value, and leave every other key's value alone.
+- A new map is empty. `get` gives the value that was last stored under a key, until it's removed
+  or moved. `insert` and `remove` return the earlier value, and leave every other key's value alone.
 - A change made in place through `get` reaches that key's value, and nothing else.
 - `minimum`, `maximum`, `successor` and `predecessor` give the entry that a plain sorted list would,
   and none only if there isn't one. A walk by `successor` meets each key once, in order.
@@ -139,6 +174,13 @@ These hold at every width, for every set of keys.
   each search.
 - A call refuses a key exactly when it's out of range, and then changes nothing. A `VebMap`'s
   refusal names that key and the largest one allowed.
+- After a move, the new key gives the very value that the old key gave, and every search and walk
+  finds it there. The old key is empty, unless it's the new one too, and every other key is as it
+  was.
+- A move's outcome, the value that it hands back and the size are as the table of outcomes says. No
+  value is lost, and moving an entry to a free key and back restores every key's value.
+- A move is refused exactly when one of its keys is out of range, and then nothing changes. A
+  `VebMap`'s refusal names the old key if that's out of range, and otherwise the new one.
 - The first and last entries in a range are those that a plain sorted list has between its ends, and
   none only if it has none. A walk in either direction meets each of those entries once, in order,
   and no others.
@@ -148,13 +190,14 @@ These hold at every width, for every set of keys.
 - A range is refused exactly when one of its ends is out of range, and then nothing changes. A
   `VebMap`'s refusal names the low end if that's out of range, and otherwise the high end.
 - No call panics, given a width of 0 to 28.
-- A `VebMap`'s lookup, insertion, deletion, searches and calls on ranges always end, and never
+- A `VebMap`'s lookup, insertion, deletion, move, searches and calls on ranges always end, and never
   allocate. That includes each step of a walk.
 
-A `KeyedMap` is proved to store, change, find, walk, take, refuse and remove its entries in the same
-way, in the order of their keys' integers. If the conversion keeps the keys in order, that's the
-keys' own order. That its calls end and never allocate is proved for one program,
-test/keyed_calls.stet, whose keys and values are Texts.
+A `KeyedMap` is proved to store, change, find, walk, take, move, refuse and remove its entries in
+the same way, in the order of their keys' integers. If the conversion keeps the keys in order,
+that's the keys' own order. A moved entry is proved to have the new key that you gave. That its
+calls end and never allocate is proved for one program, test/keyed_calls.stet, whose keys and values
+are Texts.
 
 ## Where the proofs stop
 - They're checked for the types that the package itself uses, such as Int and Text values. For i16
@@ -172,13 +215,17 @@ test/keyed_calls.stet, whose keys and values are Texts.
   single calls on empty, sparse and crowded maps of 6 to 28 bits, and allows a fixed amount for each
   doubling of the width. Another test counts the calls between the levels that a summary is built
   from, as trees of one to four of them fill and empty, and allows at most six for each.
+- **That a move has the same bound, however far apart its keys are.** test/move_steps.stet counts
+  its work on the same maps, and allows it the same amount. test/move_times.stet times a million
+  moves across a 28-bit map and back.
 - **That a range's cost depends only on the entries that it visits.** test/range_steps.stet counts
   work on the same maps. It allows a search or a take the same amount, and a walk or a removal that
   much more for each entry. test/range_times.stet times a million walks and clears of a 28-bit map
   with two far keys, and a million walks of a full 16-bit map that stop early.
-- **When values are released:** at once by a removal of a range, and by a refused `insert`.
-- **The key and the range that a `KeyedMap`'s `OutOfRange` reports,** and so which end of a range it
-  names. It passes on a `VebMap`'s.
+- **When values are released:** at once by a removal of a range, and by a refused `insert`, but
+  never by a move. Which keys a `KeyedMap`'s move drops is only tested too.
+- **The key and the range that a `KeyedMap`'s `OutOfRange` reports,** and so which end of a range or
+  key of a move it names. It passes on a `VebMap`'s.
 
 Both kinds of map are also compared with a plain sorted list in random runs, at widths of up to 25
 bits, and a script fills the widest map with all of its keys, walks it and empties it. Another adds

@@ -49,6 +49,8 @@ fn find_price_levels() {
     Console.print("offered: {level.value} shares at ${level.key}")
   }
 
+  if offers.move(104.00, 103.50) is :moved { Console.print("repriced: $104.00 to $103.50") }
+
   // A buyer takes every offer up to a limit, the best first.
   while offers.take_first_in(none, 101.25) is some(level) {
     Console.print("bought: {level.value} shares at ${level.key}")

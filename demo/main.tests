@@ -14,6 +14,7 @@ test "packets leave by priority, and prices are listed in order" {
     offered: 120 shares at $99.50
     offered: 300 shares at $101.25
     offered: 75 shares at $104.00
+    repriced: $104.00 to $103.50
     bought: 120 shares at $99.50
     bought: 300 shares at $101.25
     levels canceled from $103.00 up: 1
