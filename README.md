@@ -163,52 +163,64 @@ To time one, run `stet build bench/loads/main.stet -o tmp/loads && tmp/loads NAM
 | `scattered` | Fills a 24-bit map with 2 million Ints, makes 50 million mixed calls, walks it and empties it | 2.7 s | 146 MiB |
 
 ## What's proved
-These hold at every width, for every set of keys.
+These hold for a `VebMap` of any width, whatever keys it has.
+
+**Single keys**
 - A new map is empty. `get` gives the value that was last stored under a key, until it's removed
   or moved. `insert` and `remove` return the earlier value, and leave every other key's value alone.
 - A change made in place through `get` reaches that key's value, and nothing else.
 - `minimum`, `maximum`, `successor` and `predecessor` give the entry that a plain sorted list would,
   and none only if there isn't one. A walk by `successor` meets each key once, in order.
-- `size` is the number of keys that have a value, and `is_empty()` says whether there are any.
+- `size` is the number of keys that have a value, and `is_empty()` says whether there are none.
 - Inserting a new key and then removing it restores every key's value, the size, and the answer of
   each search.
-- A call refuses a key exactly when it's out of range, and then changes nothing. A `VebMap`'s
-  refusal names that key and the largest one allowed.
+
+**Moves**
 - After a move, the new key gives the very value that the old key gave, and every search and walk
-  finds it there. The old key is empty, unless it's the new one too, and every other key is as it
-  was.
-- A move's outcome, the value that it hands back and the size are as the table of outcomes says. No
-  value is lost, and moving an entry to a free key and back restores every key's value.
-- A move is refused exactly when one of its keys is out of range, and then nothing changes. A
-  `VebMap`'s refusal names the old key if that's out of range, and otherwise the new one.
-- The first and last entries in a range are those that a plain sorted list has between its ends, and
-  none only if it has none. A walk in either direction meets each of those entries once, in order,
-  and no others.
-- Taking an entry returns that first or last one, with its value, and removes nothing else.
+  finds it there. The old key is empty, unless it's the new one too. Every other key is as it was.
+- The outcome and the size are as the table of outcomes says.
+- Each value stays in the map or is handed back. If you ignore the outcome, a value that was handed
+  back is dropped.
+- Moving an entry to a free key and back restores every key's value.
+
+**Ranges**
+- The first and last entries in a range are those that a plain sorted list has between its ends.
+  The answer is none only if the range has no entries.
+- A walk in either direction meets each of the range's entries once, in order, and no others.
+- Taking an entry returns the first or last one, with its value, and removes nothing else.
 - Removing a range leaves every key's value, and the size, as removing its keys one by one would,
   and returns how many there were. `clear` does that for the whole map.
-- A range is refused exactly when one of its ends is out of range, and then nothing changes. A
-  `VebMap`'s refusal names the low end if that's out of range, and otherwise the high end.
-- No call panics, given a width of 0 to 28.
-- A `VebMap`'s lookup, insertion, deletion, move, searches and calls on ranges always end, and never
-  allocate. That includes each step of a walk.
 
-A `KeyedMap` is proved to store, change, find, walk, take, move, refuse and remove its entries in
-the same way, in the order of their keys' integers. If the conversion keeps the keys in order,
-that's the keys' own order. A moved entry is proved to have the new key that you gave. That its
-calls end and never allocate is proved for one program, test/keyed_calls.stet, whose keys and values
-are Texts.
+**Every call**
+- A call is refused exactly when a key or an end that you gave it is out of range, and then nothing
+  changes.
+- A refusal names that key and the largest one allowed. If two are out of range, it names a move's
+  old key or a range's low end.
+- No call panics, given a width of 0 to 28.
+- Lookups, insertions, removals, moves, searches and calls on ranges always end, and never allocate.
+  That includes each step of a walk.
+
+The same rules are proved for a `KeyedMap`, whose order is that of its keys' integers. If your
+conversion keeps keys in order, that's the keys' own order. A moved entry has the new key that you
+gave. There are two exceptions:
+- What a refusal names is only tested.
+- Ending and never allocating are proved for just one program, test/keyed_calls.stet, whose keys and
+  values are Texts.
 
 ## Where the proofs stop
-- They're checked for the types that the package itself uses, such as Int and Text values. For i16
-  keys, they cover any conversion.
-- `stet add` warns of guards and panics, which the claims rule out. If your program says
-  `must not panic`, your own `stet prove` shows that again for your types, which takes some seconds
-  the first time. A library that imports the map can say `must only panic explicitly`, but not
-  `must not panic`, since Stet doesn't use this package's claims there.
-- Nothing checks that your conversion keeps keys distinct and in order. It may panic or be slow, and
-  the proofs only cover the calls in which it returns.
-- Making a map can run out of memory.
+- They're checked for the types that the package itself uses, such as Text values, and not for
+  yours. For i16 keys, they cover any conversion.
+- They don't cover your own code that a call runs: your conversion, and the cleanup of a key or
+  value that's dropped. That code may panic, allocate or be slow.
+- Nothing checks that your conversion keeps keys distinct and in order.
+- Passing an argument can allocate, though the call doesn't. Stet copies a Text or a List that you
+  give the map to keep, if you go on using it. It also copies a key that a `KeyedMap`'s search
+  found, if you pass it to a call that changes that map, as in `map.move(entry.key, new_key)`.
+- Making a map can run out of memory, which ends the program.
+- `stet add` warns that the package has guards and `panic` calls. The proofs show that they never
+  fire. To prove that for your own types, write `must not panic` in your program and run
+  `stet prove`, which takes some seconds the first time. In a library that imports the map, that
+  fails, since Stet doesn't use this package's claims there. Write `must only panic explicitly`.
 
 ## What's only tested
 - **That the steps are bounded by the logarithm of the width.** test/steps.stet counts the work of
