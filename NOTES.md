@@ -23,6 +23,8 @@
 8. A range's cost depends on the entries that I visit, never on its span or on the rest of the map.
    A walk or a removal may take the steps of rule 5 once, and again for each entry that it visits.
 9. After a move, the new key gives the very value that the old key gave, and every search and walk
-   finds it there. A move never loses a value: one that it displaces is handed back.
+   finds it there. A move never loses a value: one that it displaces is handed back, and is
+   dropped only if I take the outcome and drop it, or say that I'm discarding it. Leaving the
+   outcome unused is a compile error.
 10. A move has the same bound on its steps as an insertion or a removal, however far apart the keys
     are, and doesn't allocate.

@@ -62,6 +62,9 @@ fn main() {
 | `:replaced(value)` | The entry moved, and this is the value that the new key held, for you to keep. The size is one less. |
 | `:nothing_to_move` | The old key had no entry, and nothing changed. |
 
+You have to use the outcome, or your program won't compile. To discard it, along with any value that
+the move displaced, write `_ = tasks.move(500, 7)`. A test such as `is :moved` drops that value too.
+
 If either key is out of range, the move fails with `OutOfRange` and the entry stays where it was.
 That's so even if there's nothing to move. If both are, the failure names the old key.
 
@@ -179,8 +182,7 @@ These hold for a `VebMap` of any width, whatever keys it has.
 - After a move, the new key gives the very value that the old key gave, and every search and walk
   finds it there. The old key is empty, unless it's the new one too. Every other key is as it was.
 - The outcome and the size are as the table of outcomes says.
-- Each value stays in the map or is handed back. If you ignore the outcome, a value that was handed
-  back is dropped.
+- Each value stays in the map or is handed back.
 - Moving an entry to a free key and back restores every key's value.
 
 **Ranges**
@@ -234,6 +236,8 @@ gave. There are two exceptions:
   work on the same maps. It allows a search or a take the same amount, and a walk or a removal that
   much more for each entry. test/range_times.stet times a million walks and clears of a 28-bit map
   with two far keys, and a million walks of a full 16-bit map that stop early.
+- **That an unused outcome doesn't compile.** test/unused_outcomes.sh tries such programs, and
+  test/ignorable_calls.sh checks that only insertions and removals may be ignored.
 - **When values are released:** at once by a removal of a range, and by a refused `insert`, but
   never by a move. Which keys a `KeyedMap`'s move drops is only tested too.
 - **The key and the range that a `KeyedMap`'s `OutOfRange` reports,** and so which end of a range or

@@ -91,7 +91,7 @@ pub inline fn KeyedMap.remove(edit self, key: K) -> ignorable V? fails OutOfRang
 }
 
 // The moved entry keeps `new_key` in place of the key that it had, even if they share an integer.
-pub inline fn KeyedMap.move(edit self, old_key: K, take new_key: K) -> ignorable MoveOutcome<V>
+pub inline fn KeyedMap.move(edit self, old_key: K, take new_key: K) -> MoveOutcome<V>
     fails OutOfRange {
   claim fails == not (@accepts(old_key) and @accepts(new_key))
   claim if fails or not (old self).is_used(old_key) { identical(self, old self) }

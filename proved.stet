@@ -66,8 +66,8 @@ pub fn move_and_move_back(edit map: VebMap<Text>, home: Int, away: Int) {
   claim succeeds and map.size == old map.size
   claim every key: Int { map.value_at(key) == (old map).value_at(key) }
 
-  map.move(home, away)
-  map.move(away, home)
+  _ = map.move(home, away)
+  _ = map.move(away, home)
 }
 
 // The plain sorted list of a map's keys, which is found by trying each one in turn.
@@ -259,7 +259,7 @@ pub fn keyed_move_then_search(edit map: KeyedMap<i16, Text>, old_key: i16, new_k
     and entry.key == new_key
     and entry.value == (old map).value_at(old_key)
 
-  map.move(old_key, new_key)
+  _ = map.move(old_key, new_key)
 }
 
 // If a conversion keeps its keys in order, then the searches go by the keys' own order.

@@ -27,7 +27,8 @@ pub data Entry<K, V> { key: K, value: read V }
 // A key and its value, which have left the map and are the caller's to keep.
 pub data TakenEntry<K, V> { key: K, value: V }
 
-// What came of moving an entry to another key.
+// What came of moving an entry to another key. It may hold a value, so no call that returns one is
+// `ignorable`.
 pub type MoveOutcome<V> =
   | moved
   // The entry moved, and this is the value that the new key held, which is the caller's to keep.
@@ -128,7 +129,7 @@ pub inline fn VebMap.remove(edit self, key: Int) -> ignorable V? fails OutOfRang
 
 // Takes the value out from under one key, and stores it under another. An entry that's moved to its
 // own key stays there, and replaces nothing.
-pub inline fn VebMap.move(edit self, old_key: Int, new_key: Int) -> ignorable MoveOutcome<V>
+pub inline fn VebMap.move(edit self, old_key: Int, new_key: Int) -> MoveOutcome<V>
     fails OutOfRange {
   claim fails == not (@accepts(old_key) and @accepts(new_key))
   claim if fails OutOfRange(refusal) {

@@ -49,7 +49,11 @@ fn find_price_levels() {
     Console.print("offered: {level.value} shares at ${level.key}")
   }
 
-  if offers.move(104.00, 103.50) is :moved { Console.print("repriced: $104.00 to $103.50") }
+  match offers.move(104.00, 103.50) {
+    :moved => Console.print("repriced: $104.00 to $103.50")
+    :replaced(shares) => Console.print("repriced, in place of {shares} shares at $103.50")
+    :nothing_to_move => Console.print("nothing is offered at $104.00")
+  }
 
   // A buyer takes every offer up to a limit, the best first.
   while offers.take_first_in(none, 101.25) is some(level) {

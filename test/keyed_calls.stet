@@ -26,7 +26,7 @@ fn make_a_move(edit map: KeyedMap<Text, Text>, old_key: Text, take new_key: Text
   claim terminates
   claim never allocates
 
-  map.move(old_key, new_key)
+  _ = map.move(old_key, new_key)
 }
 
 fn make_every_call_on_a_range(edit map: KeyedMap<Text, Text>, low: Text, high: Text) {
