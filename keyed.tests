@@ -262,6 +262,17 @@ test "finding the minimum doesn't copy its key" {
   expect sim.bytes_allocated(() => { _ = map.minimum() }) == 0
 }
 
+test "moving the maximum doesn't copy its key" {
+  var map = KeyedMap<Text, u8>.new(8, first_byte), new_key: Text? = "b"
+  map.insert("z".repeat(100_000), 1)
+  allocated = sim.bytes_allocated(() => {
+    if map.maximum() is some(entry) and new_key.take() is some(key) { _ = map.move(entry.key, key) }
+  })
+
+  expect allocated == 0
+  expect map.size() == 1 and map.maximum()?.key == "b"
+}
+
 port Desk {
   hand_in(name: Str)
 }
