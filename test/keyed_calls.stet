@@ -2,7 +2,7 @@
 //
 // These claims need a whole program. In a library, an importer could store any conversion.
 
-import veb/keyed { KeyedMap, KeyedWalk }
+import veb/keyed { KeyedEntry, KeyedMap, KeyedWalk }
 
 fn name_length(name: Text) -> Int { name.size }
 
@@ -29,26 +29,58 @@ fn make_a_move(edit map: KeyedMap<Text, Text>, old_key: Text, take new_key: Text
   _ = map.move(old_key, new_key)
 }
 
+type Search =
+  | minimum
+  | maximum
+  | successor
+  | predecessor
+  | at_or_above
+  | at_or_below
+  | first_in
+  | last_in
+  | walk
+
+// This covers the caller's side too, where Stet would copy a key that's borrowed from the map.
+fn find_and_move(edit map: KeyedMap<Text, Text>, search: Search, key: Text, take new_key: Text) {
+  claim terminates
+  claim never allocates
+
+  found = match search {
+    :minimum => map.minimum()
+    :maximum => map.maximum()
+    :successor => map.successor(key)
+    :predecessor => map.predecessor(key)
+    :at_or_above => map.at_or_above(key)
+    :at_or_below => map.at_or_below(key)
+    :first_in => map.first_in(key, none)
+    :last_in => map.last_in(none, key)
+    :walk => take_a_step(map.upward_in(key, none))
+  }
+
+  if found is some(entry) { _ = map.move(entry.key, new_key) }
+}
+
 fn make_every_call_on_a_range(edit map: KeyedMap<Text, Text>, low: Text, high: Text) {
   claim terminates
   claim never allocates
 
   _ = (map.first_in(low, high), map.last_in(low, none), map.at_or_above(low), map.at_or_below(high))
-  take_a_step(map.upward())
-  take_a_step(map.downward())
-  take_a_step(map.upward_in(low, high))
-  take_a_step(map.downward_in(none, high))
+  _ = take_a_step(map.upward())
+  _ = take_a_step(map.downward())
+  _ = take_a_step(map.upward_in(low, high))
+  _ = take_a_step(map.downward_in(none, high))
   _ = (map.take_first_in(low, high), map.take_last_in(low, high))
   _ = (map.take_minimum(), map.take_maximum())
   map.remove_all_in(low, high)
   map.clear()
 }
 
-fn take_a_step(take walk: KeyedWalk<Text, Text>) { _ = walk.next() }
+fn take_a_step(take walk: KeyedWalk<Text, Text>) -> KeyedEntry<Text, Text>? { walk.next() }
 
 fn main() {
   var map = KeyedMap<Text, Text>.new(4, name_length)
   make_every_call(edit map, "gull", "heron", "wader")
   make_a_move(edit map, "heron", "tern")
+  for search in Search.all { find_and_move(edit map, search, "gull", "crake") }
   make_every_call_on_a_range(edit map, "gull", "plover")
 }
