@@ -28,3 +28,5 @@
    outcome unused is a compile error.
 10. A move has the same bound on its steps as an insertion or a removal, however far apart the keys
     are, and doesn't allocate.
+11. Moving an entry that I found does just what moving it by its key would, with no key copied and
+    nothing allocated.

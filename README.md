@@ -137,6 +137,36 @@ fn main() {
 }
 ```
 
+### Moving an entry that you found
+Given a key that's borrowed from the map, `move` makes Stet copy it, or doesn't compile if it can't
+be copied. So get the key's `Position` with `position_of`, and pass that to `move_from`. That copies
+no key and allocates nothing, and has a move's outcomes, refusal and bound on steps.
+
+```stet
+import local/veb/keyed { KeyedMap }
+
+unique type Ticket { rank: Int }  // A ticket can't be copied.
+
+fn rank_of(ticket: Ticket) -> Int { ticket.rank }
+
+fn main() {
+  var tasks = KeyedMap<Ticket, Text>.new(8, rank_of)
+  tasks.insert(Ticket { rank: 3 }, "alarm")
+  tasks.insert(Ticket { rank: 9 }, "backup")
+
+  if tasks.maximum() is some(last) {
+    match take tasks.move_from(tasks.position_of(last.key), Ticket { rank: 1 }) {
+      :moved => Console.print("promoted")  // "promoted"
+      :replaced(task) => Console.print("promoted in place of {task}")
+      :nothing_to_move => Console.print("nothing was waiting")
+    }
+  }
+}
+```
+
+A position stands for the key's integer, so use it with the map that gave it. It doesn't follow the
+entry: if you change the map first, `move_from` moves whatever is under that key by then.
+
 demo/main.stet has a packet scheduler and an order book.
 
 ## Memory and speed

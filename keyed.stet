@@ -13,6 +13,11 @@ pub type KeyedMap<K: Owned, V: Owned> { to_int: fn(K) -> Int, entries: VebMap<St
 // A key and its value, which are both borrowed from the map.
 pub data KeyedEntry<K, V> { key: read K, value: read V }
 
+// Where a key goes in a map. Unlike a key that a search found, it borrows nothing from the map, so
+// it can be passed to a call that changes it. It isn't a plain Int, so that a key can't be mistaken
+// for one.
+pub type Position { number: Int }
+
 // Keeping the key beside its value saves the user from supplying a conversion back.
 type Stored<K: Owned, V: Owned> { key: K, value: V }
 
@@ -103,8 +108,18 @@ pub inline fn KeyedMap.move(edit self, old_key: K, take new_key: K) -> MoveOutco
   claim if succeeds { @size() == (old self).size() - Int(result is :replaced(_)) }
   claim @differs_only_at_pair(old_key, new_key, old self)
 
-  (from, to) = (@to_int(old_key), @to_int(new_key))
-  outcome: MoveOutcome<V> = match take @entries.move(from, to) {
+  @move_from(@position_of(old_key), new_key)
+}
+
+// The key needn't be in the map, or even in its range.
+pub inline fn KeyedMap.position_of(self, key: K) -> Position { Position { number: @to_int(key) } }
+
+// Does what `move` does, given the old key's position. To move an entry that a search found without
+// copying its key, write `map.move_from(map.position_of(entry.key), new_key)`.
+pub inline fn KeyedMap.move_from(edit self, position: Position, take new_key: K) -> MoveOutcome<V>
+    fails OutOfRange {
+  to = @to_int(new_key)
+  outcome: MoveOutcome<V> = match take @entries.move(position.number, to) {
     :nothing_to_move => return :nothing_to_move
     :moved => :moved
     :replaced(stored) => :replaced(stored.value)

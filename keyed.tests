@@ -266,7 +266,9 @@ test "moving the maximum doesn't copy its key" {
   var map = KeyedMap<Text, u8>.new(8, first_byte), new_key: Text? = "b"
   map.insert("z".repeat(100_000), 1)
   allocated = sim.bytes_allocated(() => {
-    if map.maximum() is some(entry) and new_key.take() is some(key) { _ = map.move(entry.key, key) }
+    if map.maximum() is some(entry) and new_key.take() is some(key) {
+      _ = map.move_from(map.position_of(entry.key), key)
+    }
   })
 
   expect allocated == 0

@@ -57,7 +57,7 @@ fn find_and_move(edit map: KeyedMap<Text, Text>, search: Search, key: Text, take
     :walk => take_a_step(map.upward_in(key, none))
   }
 
-  if found is some(entry) { _ = map.move(entry.key, new_key) }
+  if found is some(entry) { _ = map.move_from(map.position_of(entry.key), new_key) }
 }
 
 fn make_every_call_on_a_range(edit map: KeyedMap<Text, Text>, low: Text, high: Text) {

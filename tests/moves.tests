@@ -104,7 +104,75 @@ test "a KeyedMap refuses the same keys" {
   var map = KeyedMap<Int, Text>.new(8, same)
   map.insert(64, "c")
   expect map.move(old_key, new_key) fails OutOfRange { key, max_key: 255 }
+  expect map.move_from(map.position_of(old_key), new_key) fails OutOfRange { key, max_key: 255 }
   expect map.upward().map(entry => "{entry.key}: {entry.value}") == ["64: c"]
+}
+
+unique type Ticket { rank: Int, name: Text }
+
+fn rank_of(ticket: Ticket) -> Int { ticket.rank }
+
+fn new_ticket(rank: Int) -> Ticket { Ticket { rank, name: "new" } }
+
+fn three_tickets() -> KeyedMap<Ticket, Text> {
+  var map = KeyedMap<Ticket, Text>.new(8, rank_of)
+  for (rank, letter) in [(3, "a"), (5, "b"), (9, "c")] {
+    map.insert(Ticket { rank, name: "old" }, letter)
+  }
+
+  map
+}
+
+fn tickets_in(map: KeyedMap<Ticket, Text>) -> Text {
+  map.upward().map(entry => "{entry.key.name} {entry.key.rank}: {entry.value}").join(", ")
+}
+
+test "the maximum can be moved, though its key can't be copied" {
+  var map = three_tickets()
+  last = try map.maximum()
+  expect map.move_from(map.position_of(last.key), new_ticket(1)) == :moved
+  expect tickets_in(map) == "new 1: c, old 3: a, old 5: b"
+}
+
+test "moving a successor hands back the value that it displaces" {
+  var map = three_tickets()
+  next = try map.successor(Ticket { rank: 3, name: "probe" })
+  expect next.key.rank == 5 and next.value == "b"
+  expect map.move_from(map.position_of(next.key), new_ticket(9)) == :replaced("c")
+  expect map.size() == 2 and tickets_in(map) == "old 3: a, new 9: b"
+}
+
+test "a found entry keeps its key if its move is refused, and can then move to its own rank" {
+  var map = three_tickets()
+  first = map.position_of((try map.minimum()).key)
+  expect map.move_from(first, new_ticket(256)) fails OutOfRange { key: 256, max_key: 255 }
+  expect tickets_in(map) == "old 3: a, old 5: b, old 9: c"
+
+  expect map.move_from(first, new_ticket(3)) == :moved
+  expect map.size() == 3 and tickets_in(map) == "new 3: a, old 5: b, old 9: c"
+}
+
+test "a walk can move the entry that it stops at, to a key that's made from the old one" {
+  var map = three_tickets()
+  for entry in map.downward() {
+    if entry.value == "b" {
+      expect map.move_from(map.position_of(entry.key), new_ticket(entry.key.rank - 1)) == :moved
+      break
+    }
+  }
+
+  expect tickets_in(map) == "old 3: a, new 4: b, old 9: c"
+}
+
+test "a position stays with its key, and doesn't follow the entry" {
+  var map = three_tickets()
+  last = map.position_of((try map.maximum()).key)
+  expect map.move_from(last, new_ticket(1)) == :moved
+  expect map.move_from(last, new_ticket(3)) == :nothing_to_move
+
+  map.insert(new_ticket(9), "d")
+  expect map.move_from(last, new_ticket(7)) == :moved
+  expect tickets_in(map) == "new 1: c, old 3: a, old 5: b, new 7: d"
 }
 
 test "a value that's none is moved and handed back like any other" {
