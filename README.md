@@ -261,7 +261,7 @@ gave. There are two exceptions:
   from, as trees of one to four of them fill and empty, and allows at most six for each.
 - **That a move has the same bound, however far apart its keys are.** test/move_steps.stet counts
   its work on the same maps, and allows it the same amount. test/move_times.stet times a million
-  moves across a 28-bit map and back.
+  moves across a 28-bit map and back. Both cover `move_from` too.
 - **That a range's cost depends only on the entries that it visits.** test/range_steps.stet counts
   work on the same maps. It allows a search or a take the same amount, and a walk or a removal that
   much more for each entry. test/range_times.stet times a million walks and clears of a 28-bit map

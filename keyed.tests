@@ -18,7 +18,16 @@ fn Both.remove(edit self, key: K) {
 }
 
 fn Both.move(edit self, old_key: K, new_key: K) {
-  outcome = @map.move(old_key, new_key)
+  @expect_moved(@map.move(old_key, new_key), old_key, new_key)
+}
+
+fn Both.move_successor(edit self, key: K, new_key: K) {
+  old_key = @pairs.first_where(pair => pair.0 > key)?.0 else return
+  found = @map.successor(key) else panic("the list has a successor")
+  @expect_moved(@map.move_from(@map.position_of(found.key), new_key), old_key, new_key)
+}
+
+fn Both.expect_moved(edit self, outcome: MoveOutcome<u8>, old_key: K, new_key: K) {
   value = @listed_value(old_key) else {
     expect outcome == :nothing_to_move
     return
@@ -109,6 +118,7 @@ type Step =
   | insert(i8, u8)
   | remove(i8)
   | move(i8, i8)
+  | move_successor(i8, i8)
   | change_in_place(i8, u8)
   | take_first_in(i8?, i8?)
   | take_last_in(i8?, i8?)
@@ -129,6 +139,7 @@ test "signed keys give a sorted list's answers" (
       :insert(key, value) => both.insert(key, value)
       :remove(key) => both.remove(key)
       :move(from, to) => both.move(from, to)
+      :move_successor(key, to) => both.move_successor(key, to)
       :change_in_place(key, mask) => both.change_in_place(key, mask)
       :take_first_in(from, to) => both.take_first_in(from, to)
       :take_last_in(from, to) => both.take_last_in(from, to)

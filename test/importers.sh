@@ -42,6 +42,7 @@ pub fn make_every_call(number: Int, name: Text) fails OutOfRange {
   _ = (keyed.has(name), keyed.size(), keyed.is_empty(), keyed.width(), keyed.max_int())
   _ = (keyed.minimum(), keyed.maximum(), keyed.successor(name), keyed.predecessor(name))
   if keyed.move(name, "Bob") is :replaced(order) { _ = order.shares }
+  if keyed.maximum() is some(entry) { _ = keyed.move_from(keyed.position_of(entry.key), "Eve") }
   keyed.remove(name)
   _ = (keyed.first_in(name, none), keyed.last_in(none, name))
   _ = (keyed.at_or_above(name), keyed.at_or_below(name))

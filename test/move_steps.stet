@@ -10,4 +10,10 @@ fn main() {
     :single("move(TOP / 2, KEY) is :moved"),
     :single("move(TOP, KEY) is :moved"),
   ])
+
+  counting.check_on_keyed_maps([
+    :single("move_from(map.position_of(0), KEY) is :moved"),
+    :single("move_from(map.position_of(TOP / 2), KEY) is :moved"),
+    :single("move_from(map.position_of(TOP), KEY) is :moved"),
+  ])
 }

@@ -1,9 +1,17 @@
 // Times moves in a built program, where a cost that grew with the distance would take hours.
 
 import veb { VebMap }
+import veb/keyed { KeyedMap }
 import ./work/timing { check, repeat_in_time }
 
+fn same(key: i32) -> Int { key }
+
 fn main() {
+  move_by_key()
+  move_what_was_found()
+}
+
+fn move_by_key() {
   var map = VebMap<Char>.new(28)
   map.insert(0, 'a')
   repeat_in_time("moving an entry across the widest map and back", () => {
@@ -12,4 +20,17 @@ fn main() {
   })
 
   check(map.size == 1 and map.get(0) == 'a' and map.successor(0) is none, "move")
+}
+
+fn move_what_was_found() {
+  var map = KeyedMap<i32, Char>.new(28, same)
+  map.insert(0, 'a')
+  repeat_in_time("finding an entry and moving it across the widest map and back", () => {
+    for new_key in [i32(268_435_455), 0] {
+      found = map.maximum() else panic("the map has an entry")
+      check(map.move_from(map.position_of(found.key), new_key) == :moved, "move_from")
+    }
+  })
+
+  check(map.size() == 1 and map.get(0) == 'a' and map.successor(0) is none, "move_from")
 }

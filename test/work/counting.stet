@@ -29,6 +29,8 @@ const three_keys = "for key in [0, TOP / 2, TOP] \{ map.insert(key, true) }"
 // A crowd of keys in the first quarter shows a call that slows down as the map fills.
 const crowd = "{two_ends}; for i in 0..5000 \{ map.insert(i * 7919 % TOP / 4, true) }"
 
+const fillings = [no_keys, one_key, two_ends, three_keys, crowd]
+
 // The code of a call on `map`, which may use TOP too. KEY stands for 0, TOP / 2 and TOP. RANGE
 // stands for two ranges that end just below TOP: one from 1, and a wide, empty one that has the
 // crowd outside it.
@@ -101,15 +103,21 @@ fn check_calls(calls: [Call], new_map: Str, width: Int, filling: Str) {
   }
 }
 
+// A KeyedMap passes each call on to a VebMap, so one width shows what it adds.
+pub fn check_on_keyed_maps(calls: [Call]) {
+  for filling in fillings {
+    check_calls(calls, "KeyedMap<Int, Bool>.new(18, same)", 18, filling)
+  }
+}
+
 pub fn check_on_every_map(calls: [Call]) {
-  for filling in [no_keys, one_key, two_ends, three_keys, crowd] {
+  for filling in fillings {
     for width in widths {
       check_calls(calls, "VebMap<Bool>.new({width})", width, filling)
     }
-
-    // A KeyedMap passes each call on to a VebMap, so one width shows what it adds.
-    check_calls(calls, "KeyedMap<Int, Bool>.new(18, same)", 18, filling)
   }
+
+  check_on_keyed_maps(calls)
 
   // The widest map takes seconds to make, so it gets fewer fillings.
   for filling in [two_ends, crowd] { check_calls(calls, "VebMap<Bool>.new(28)", 28, filling) }
