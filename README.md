@@ -239,6 +239,10 @@ gave. There are two exceptions:
 - Ending and never allocating are proved for just one program, test/keyed_calls.stet, whose keys and
   values are Texts.
 
+`move_from`, given a key's position in that map, has the same outcome or refusal as `move` of that
+key, and leaves the same entries. In test/keyed_calls.stet, finding an entry by any search and then
+moving it that way is proved never to allocate, even in the caller's code.
+
 ## Where the proofs stop
 - They're checked for the types that the package itself uses, such as Text values, and not for
   yours. For i16 keys, they cover any conversion.
@@ -247,7 +251,8 @@ gave. There are two exceptions:
 - Nothing checks that your conversion keeps keys distinct and in order.
 - Passing an argument can allocate, though the call doesn't. Stet copies a Text or a List that you
   give the map to keep, if you go on using it. It also copies a key that a `KeyedMap`'s search
-  found, if you pass it to a call that changes that map, as in `map.move(entry.key, new_key)`.
+  found, if you pass it to a call that changes that map, as in `map.remove(entry.key)`. For a move,
+  `move_from` avoids that.
 - Making a map can run out of memory, which ends the program.
 - `stet add` warns that the package has guards and `panic` calls. The proofs show that they never
   fire. To prove that for your own types, write `must not panic` in your program and run

@@ -5,7 +5,7 @@
 must not panic
 
 import ./keyed { KeyedMap }
-import ./veb { OutOfRange, VebMap, Width, is_between }
+import ./veb { MoveOutcome, OutOfRange, VebMap, Width, is_between }
 
 // `get` returns a place, so it can't have claims of its own.
 pub fn look_up(map: VebMap<Text>, key: Int) -> read Text? {
@@ -260,6 +260,40 @@ pub fn keyed_move_then_search(edit map: KeyedMap<i16, Text>, old_key: i16, new_k
     and entry.value == (old map).value_at(old_key)
 
   _ = map.move(old_key, new_key)
+}
+
+type MoveEnding = finished(MoveOutcome<Text>) | refused(OutOfRange)
+
+// Moving from a key's position does just what moving by that key does, even if it's refused.
+pub fn keyed_move_both_ways(
+  edit map: KeyedMap<i16, Text>,
+  edit twin: KeyedMap<i16, Text>,
+  old_key: i16,
+  new_key: i16,
+) -> Bool {
+  proved require identical(map, twin)
+  claim result and map.size() == twin.size()
+  claim every key: i16, value: Text { map.has_entry(key, value) == twin.has_entry(key, value) }
+
+  position = map.position_of(old_key)
+  by_position = MoveEnding.finished(map.move_from(position, new_key)) catch e { :refused(e) }
+  by_key = MoveEnding.finished(twin.move(old_key, new_key)) catch e { :refused(e) }
+  by_position == by_key
+}
+
+// The entry that a search found is the one that moves, and any value that it displaces comes back.
+pub fn keyed_search_then_move(edit map: KeyedMap<i16, Text>, key: i16, new_key: i16) -> Text? {
+  proved require map.is_valid() and map.accepts(key) and map.accepts(new_key)
+  claim succeeds and map.size() + Int(result is not none) == (old map).size()
+  claim if succeeds and (old map).successor(key) is some(found) {
+    map.has_entry(new_key, found.value)
+      and (map.is_same(found.key, new_key)
+        or (not map.is_used(found.key) and result == (old map).value_at(new_key)))
+  }
+
+  entry = try map.successor(key)
+  outcome = map.move_from(map.position_of(entry.key), new_key)
+  if outcome is :replaced(value) { value } else { none }
 }
 
 // If a conversion keeps its keys in order, then the searches go by the keys' own order.
