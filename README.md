@@ -195,6 +195,49 @@ To time one, run `stet build bench/loads/main.stet -o tmp/loads && tmp/loads NAM
 | `order_book` | Takes 50 million events on two 20-bit maps of about 10,000 price levels | 2.8 s | 51 MiB |
 | `scattered` | Fills a 24-bit map with 2 million Ints, makes 50 million mixed calls, walks it and empties it | 2.7 s | 146 MiB |
 
+## Copying and making maps
+**Copying or making a map costs in proportion to its whole key range,** however few entries it has.
+There are two easy ways to pay that on every call, and Stet warns of neither.
+
+**A server's `shared_state` copies the map for each change,** since a change edits a draft. Twenty
+insertions into a nearly empty 24-bit map took 1.6 s, and the copies can exceed a request's memory
+limit. A row of its `Table` is copied too. Keep the map behind a plain `locked port` instead, whose
+methods change it in place. That way, a hundred HTTP requests that each inserted a key took 0.02 s.
+
+```stet
+import local/veb { OutOfRange, VebMap }
+
+type Book { offers: VebMap<Int> }
+
+fn Book.offer(edit self, price: Int, shares: Int) fails OutOfRange { @offers.insert(price, shares) }
+
+locked port Exchange = Book { offer }
+
+fn main() {
+  // In a server, this goes around `cores.each` or `http.serve`, and the handlers call the port.
+  with Exchange = Book { offers: VebMap<Int>.new(24) } { Exchange.offer(10_125, 300) }
+}
+```
+
+Without a draft, a method that fails keeps the changes that it has made, and one that panics ends
+the server. So check first, and then change. Have the methods return answers, and never the map.
+
+**`books.get_or_insert(symbol, VebMap<Int>.new(22))` makes a map every time,** even if the symbol
+has one. A hundred calls for one symbol took 0.5 to 1.5 s. Use `get_or_insert_by`, which only makes a
+map if it's missing. Then a hundred insertions into an existing book take well under a millisecond.
+
+```stet
+import local/veb { VebMap }
+
+fn main() {
+  var books = Map<Text, VebMap<Int>>()
+  for price in [10_125, 9950] {
+    edit book = books.get_or_insert_by("ACME", () => VebMap<Int>.new(22))
+    book.insert(price, 300)
+  }
+}
+```
+
 ## What's proved
 These hold for a `VebMap` of any width, whatever keys it has.
 
@@ -273,6 +316,8 @@ moving it that way is proved never to allocate, even in the caller's code.
   with two far keys, and a million walks of a full 16-bit map that stop early.
 - **That an unused outcome doesn't compile.** test/unused_outcomes.sh tries such programs, and
   test/ignorable_calls.sh checks that only insertions and removals may be ignored.
+- **That the two ways around copying and making maps are quick.** test/costly_copies.stet allows each
+  0.1 s for a hundred insertions. Those into the shared map come from several cores at once.
 - **When values are released:** at once by a removal of a range, and by a refused `insert`, but
   never by a move. Which keys a `KeyedMap`'s move drops is only tested too.
 - **The key and the range that a `KeyedMap`'s `OutOfRange` reports,** and so which end of a range or

@@ -1,4 +1,4 @@
-// Holds a million rounds of a job to a time limit.
+// Holds a job, or a million rounds of one, to a time limit.
 
 const rounds = 1_000_000
 const time_limit = 10s
@@ -20,4 +20,12 @@ pub fn repeat_in_time<E>(job: Str, round: fn() fails E) {
   }
 
   Log.line("{job} took {Clock.monotonic() - start}")
+}
+
+pub fn run_within<E>(limit: Duration, job: Str, work: fn() fails E) {
+  start = Clock.monotonic()
+  work()
+  took = Clock.monotonic() - start
+  if took >= limit { fail TooSlow { job, took } }
+  Log.line("{job} took {took}")
 }
