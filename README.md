@@ -174,7 +174,27 @@ Keys are kept in blocks of 4,096, as 64 words and one more to say which of those
 summary says which blocks are in use. It's one word for keys of up to 18 bits, one block for up to
 24, and another van Emde Boas level above that. Values are kept in a table with a slot for every
 possible key, so **an empty map takes as much memory as a full one**. Choose the narrowest width
-that fits.
+that fits. In a native build, either kind of map takes about
+
+> **2^width × (the size of a value + the size of a key + 1) bytes**
+
+where only a `KeyedMap` counts the key. **A map that doesn't fit in memory ends the program,** as a
+28-bit map of 4,096-byte values does, since it needs 1 TiB. There's no failure to catch.
+
+An Int's size is 8 bytes, an i32's 4, a Bool's 1, and a Text's or a List's 24. A record's is the sum
+of its fields'. If a key or a value has a Text or a List in it, round their total up to a multiple of
+8. What those hold is extra, and only for the entries that you store. To keep a large value out of
+the table, put it in a `Box`, whose size is 8.
+
+| At 24 bits | Bytes for each key | Estimate | Measured |
+|-|-|-|-|
+| `VebMap<Int>` | 8 + 1 | 144 MiB | 146 MiB |
+| `VebMap<Text>` | 24 + 1 | 400 MiB | 383 MiB |
+| `KeyedMap<Int, Int>` | 8 + 8 + 1 | 272 MiB | 272 MiB |
+| `KeyedMap<Text, Text>` | 24 + 24 + 1 | 784 MiB | 768 MiB |
+
+That's for `stet build` and `stet release`. Under `stet run` and in tests, a map can take nearly twice
+as much.
 
 These are rough times for Int values and random keys, from bench/main.stet. In a wide map most of
 the time is cache misses.
@@ -318,6 +338,8 @@ moving it that way is proved never to allocate, even in the caller's code.
   test/ignorable_calls.sh checks that only insertions and removals may be ignored.
 - **That the two ways around copying and making maps are quick.** test/costly_copies.stet allows each
   0.1 s for a hundred insertions. Those into the shared map come from several cores at once.
+- **The rule for estimating memory,** which test/memory.sh holds to within a tenth for the four maps
+  in its table.
 - **When values are released:** at once by a removal of a range, and by a refused `insert`, but
   never by a move. Which keys a `KeyedMap`'s move drops is only tested too.
 - **The key and the range that a `KeyedMap`'s `OutOfRange` reports,** and so which end of a range or
