@@ -24,7 +24,7 @@ fn main() {
 
 | Call | What it does |
 |-|-|
-| `VebMap<V>.new(width)` | Makes an empty map for keys of 0 to 28 bits. Check a width that comes from input with `Width.of(n)`, since any other panics. |
+| `VebMap<V>.new(width)` | Makes an empty map for keys of 0 to 28 bits. Check a width that comes from input with `Width.of(n)`, since any other panics. JavaScript and Wasm builds have [lower limits](#javascript-and-wasm). |
 | `insert(key, value)` | Stores a value, and returns the one that it replaced, if any. |
 | `remove(key)` | Deletes a key, and returns its value, if any. |
 | `move(old_key, new_key)` | Moves an entry to another key, and returns a `MoveOutcome`, as shown below. |
@@ -215,6 +215,23 @@ To time one, run `stet build bench/loads/main.stet -o tmp/loads && tmp/loads NAM
 | `order_book` | Takes 50 million events on two 20-bit maps of about 10,000 price levels | 2.8 s | 51 MiB |
 | `scattered` | Fills a 24-bit map with 2 million Ints, makes 50 million mixed calls, walks it and empties it | 2.7 s | 146 MiB |
 
+### JavaScript and Wasm
+The widest maps can't be made in these builds, though `Width` allows them. The call from JavaScript
+then throws "stopped: Memory". These are the widest that worked on 64-bit Node 22. Other engines,
+and devices with less memory, may allow less.
+
+| Map | `--lib js` | `--lib wasm` |
+|-|-|-|
+| `VebMap<Bool>` | 26 bits | 28 bits |
+| `VebMap<Int>` | 26 bits | 27 bits |
+| `VebMap<Text>` | 26 bits | 26 bits |
+| `KeyedMap<Int, Int>` | 26 bits | 26 bits |
+| `KeyedMap<Text, Text>` | 26 bits | 25 bits |
+
+In JavaScript, the rule for memory doesn't apply. Whatever its types, making a map takes about
+110 MiB at 22 bits, 450 to 480 MiB at 24, 1.1 GiB at 25 and 1.2 GiB at 26. Giving Node a larger heap
+doesn't allow a wider one. In Wasm the rule does apply, and each map has to be under 2 GiB.
+
 ## Copying and making maps
 **Copying or making a map costs in proportion to its whole key range,** however few entries it has.
 There are two easy ways to pay that on every call, and Stet warns of neither.
@@ -340,6 +357,7 @@ moving it that way is proved never to allocate, even in the caller's code.
   0.1 s for a hundred insertions. Those into the shared map come from several cores at once.
 - **The rule for estimating memory,** which test/memory.sh holds to within a tenth for the four maps
   in its table.
+- **The limits in JavaScript and Wasm** were measured by hand, and no test repeats that.
 - **When values are released:** at once by a removal of a range, and by a refused `insert`, but
   never by a move. Which keys a `KeyedMap`'s move drops is only tested too.
 - **The key and the range that a `KeyedMap`'s `OutOfRange` reports,** and so which end of a range or
