@@ -1,10 +1,10 @@
 # Notes
 
 ## Open questions
-- What should moving an entry to the key that it already has report? None of the three outcomes
-  names that. It's reported as a move to a free key, as a removal and then an insertion would find:
-  the entry stays, the size is as it was, and nothing is handed back. In a `KeyedMap` that goes for
-  any two keys that share an integer, and the entry then shows the new key.
+- Should there be a way to remove an entry that a `KeyedMap`'s search found, as `move_from` moves
+  one? `map.remove(entry.key)` copies the key, or doesn't compile if it can't be copied. It's left
+  so, since removals were to stay as they are. The calls that take an entry out of a range copy
+  nothing, unless a found key is one of the ends.
 
 ## Rules that must always hold
 1. A key gives me the value that I last stored under it or moved to it, until I remove it or
