@@ -182,9 +182,9 @@ where only a `KeyedMap` counts the key. **A map that doesn't fit in memory ends 
 28-bit map of 4,096-byte values does, since it needs 1 TiB. There's no failure to catch.
 
 An Int's size is 8 bytes, an i32's 4, a Bool's 1, and a Text's or a List's 24. A record's is the sum
-of its fields'. If a key or a value has a Text or a List in it, round their total up to a multiple of
-8. What those hold is extra, and only for the entries that you store. To keep a large value out of
-the table, put it in a `Box`, whose size is 8.
+of its fields'. If a key or a value has a Text or a List in it, round their total up to a multiple
+of 8. The contents of a Text or a List are extra, but only for the entries that you store. To keep a
+large value out of the slots, put it in a `Box`, whose size is 8.
 
 | At 24 bits | Bytes for each key | Estimate | Measured |
 |-|-|-|-|
@@ -193,8 +193,8 @@ the table, put it in a `Box`, whose size is 8.
 | `KeyedMap<Int, Int>` | 8 + 8 + 1 | 272 MiB | 272 MiB |
 | `KeyedMap<Text, Text>` | 24 + 24 + 1 | 784 MiB | 768 MiB |
 
-That's for `stet build` and `stet release`. Under `stet run` and in tests, a map can take nearly twice
-as much.
+That's for `stet build` and `stet release`. Under `stet run` and in tests, a map can take nearly
+twice as much.
 
 These are rough times for Int values and random keys, from bench/main.stet. In a wide map most of
 the time is cache misses.
@@ -260,8 +260,8 @@ Without a draft, a method that fails keeps the changes that it has made, and one
 the server. So check first, and then change. Have the methods return answers, and never the map.
 
 **`books.get_or_insert(symbol, VebMap<Int>.new(22))` makes a map every time,** even if the symbol
-has one. A hundred calls for one symbol took 0.5 to 1.5 s. Use `get_or_insert_by`, which only makes a
-map if it's missing. Then a hundred insertions into an existing book take well under a millisecond.
+has one. A hundred calls for one symbol took 0.5 to 1.5 s. Use `get_or_insert_by`, which only makes
+a map if it's missing. Then a hundred insertions into an existing book take under a millisecond.
 
 ```stet
 import local/veb { VebMap }
@@ -353,8 +353,8 @@ moving it that way is proved never to allocate, even in the caller's code.
   with two far keys, and a million walks of a full 16-bit map that stop early.
 - **That an unused outcome doesn't compile.** test/unused_outcomes.sh tries such programs, and
   test/ignorable_calls.sh checks that only insertions and removals may be ignored.
-- **That the two ways around copying and making maps are quick.** test/costly_copies.stet allows each
-  0.1 s for a hundred insertions. Those into the shared map come from several cores at once.
+- **That the two ways around copying and making maps are quick.** test/costly_copies.stet allows
+  each 0.1 s for a hundred insertions. Those into the shared map come from several cores at once.
 - **The rule for estimating memory,** which test/memory.sh holds to within a tenth for the four maps
   in its table.
 - **The limits in JavaScript and Wasm** were measured by hand, and no test repeats that.
