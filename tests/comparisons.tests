@@ -2,9 +2,8 @@
 
 import random
 import veb { OutOfRange, VebMap, Width }
+import ./fixtures { same, shifted }
 import ./sorted_list { Compared, is_between }
-
-fn same(key: Int) -> Int { key }
 
 // Keys on each side of the edges of words and blocks. There are few, so steps often share one.
 const edge_keys = [0, 1, 63, 64, 4095, 4096, 4097, 8191, 8192, 16_383]
@@ -177,8 +176,6 @@ test "a long run of moves gives a sorted list's answers" {
     maps.expect_same_walks()
   }
 }
-
-fn shifted(key: i8) -> Int { Int(key) + 128 }
 
 type SignedStep =
   | insert(i8, u8)

@@ -1,20 +1,8 @@
-// Examples of ranges, as the package's users see them.
+// Searching, walking, taking and removing by range, in both maps.
 
-import veb { Entry, OutOfRange, TakenEntry, VebMap, Walk }
+import veb { OutOfRange, TakenEntry, VebMap, Walk }
 import veb/keyed { KeyedMap }
-
-fn five_letters() -> VebMap<Text> {
-  var map = VebMap<Text>.new(8)
-  for (key, letter) in [(0, "a"), (63, "b"), (64, "c"), (200, "d"), (255, "e")] {
-    map.insert(key, letter)
-  }
-
-  map
-}
-
-fn shown(entry: Entry<Int, Text>?) -> Text {
-  entry.map(found => "{found.key}: {found.value}") else "none"
-}
+import ./fixtures { Desk, FakeDesk, Ticket, Usd, cents, five_letters, rank_of, same, shown, ticket }
 
 test "a search includes both ends of its range" {
   map = five_letters()
@@ -89,10 +77,6 @@ test "a removal can cross blocks, and a cleared map can be used again" {
   expect shown(map.minimum()) == "4096: new" and shown(map.maximum()) == "4096: new"
 }
 
-type Usd = Decimal(2)
-
-fn cents(price: Usd) -> Int { price.units }
-
 test "an exchange takes offers up to a limit, and cancels those beyond one" {
   var offers = KeyedMap<Usd, Int>.new(20, cents)
   offers.insert(99.50, 120)
@@ -141,8 +125,6 @@ test "an end that's outside the map is refused, the low one first, and nothing c
   expect map.size == 5 and keys_of(map.upward()) == [0, 63, 64, 200, 255]
 }
 
-fn same(key: Int) -> Int { key }
-
 test "a KeyedMap refuses the same ends" {
   (low, high, key) = each(refused_ranges)
   var map = KeyedMap<Int, Text>.new(8, same)
@@ -159,38 +141,32 @@ test "a KeyedMap refuses the same ends" {
   expect map.size() == 1 and map.get(64) == "c"
 }
 
-unique type Badge { floor: Int, owner: Text }
-
-fn floor_of(badge: Badge) -> Int { badge.floor }
-
-// A key and a value that can't be copied, on each of the floors 1 to 5.
-fn badges() -> KeyedMap<Badge, Badge> {
-  var map = KeyedMap<Badge, Badge>.new(4, floor_of)
-  for floor in 1..=5 {
-    _ = map.insert(Badge { floor, owner: "key {floor}" }, Badge { floor, owner: "value {floor}" })
+// A key and a value that can't be copied, for each of the ranks 1 to 5.
+fn five_tickets() -> KeyedMap<Ticket, Ticket> {
+  var map = KeyedMap<Ticket, Ticket>.new(4, rank_of)
+  for rank in 1..=5 {
+    _ = map.insert(ticket(rank, "key {rank}"), ticket(rank, "value {rank}"))
   }
 
   map
 }
 
 test "ends are only borrowed and compared by their integers, and nothing has to be copyable" {
-  var map = badges()
-  low = Badge { floor: 2, owner: "low" }
-  high = Badge { floor: 4, owner: "high" }
-  expect map.first_in(low, high)?.key.owner == "key 2"
-    and map.at_or_above(low)?.key.owner == "key 2"
-  expect map.last_in(low, high)?.key.owner == "key 4"
-    and map.at_or_below(high)?.key.owner == "key 4"
-  expect map.upward_in(low, high).map(entry => copy entry.value.owner)
+  var map = five_tickets()
+  low = ticket(2, "low")
+  high = ticket(4, "high")
+  expect map.first_in(low, high)?.key.name == "key 2" and map.at_or_above(low)?.key.name == "key 2"
+  expect map.last_in(low, high)?.key.name == "key 4" and map.at_or_below(high)?.key.name == "key 4"
+  expect map.upward_in(low, high).map(entry => copy entry.value.name)
     == ["value 2", "value 3", "value 4"]
-  expect map.downward().map(entry => entry.key.floor) == [5, 4, 3, 2, 1]
+  expect map.downward().map(entry => entry.key.rank) == [5, 4, 3, 2, 1]
   expect map.remove_all_in(low, high) == 3
   expect map.clear() == 2
 }
 
 test "a taken entry has the key that was stored, and outlives the map" {
-  var map = badges()
-  end = Badge { floor: 2, owner: "end" }
+  var map = five_tickets()
+  end = ticket(2, "end")
   taken = [
     try map.take_first_in(end, none),
     try map.take_last_in(none, end),
@@ -198,7 +174,7 @@ test "a taken entry has the key that was stored, and outlives the map" {
     try map.take_maximum(),
   ]
   _ = take map
-  expect taken.map(entry => "{entry.key.owner}, {entry.value.owner}")
+  expect taken.map(entry => "{entry.key.name}, {entry.value.name}")
     == ["key 2, value 2", "key 1, value 1", "key 3, value 3", "key 5, value 5"]
 }
 
@@ -222,4 +198,17 @@ test "a key that's none isn't mistaken for an open end" {
   expect map.first_in(some(unranked), none)?.value == "unranked"
   expect map.at_or_above(unranked)?.value == "unranked"
   expect map.remove_all_in(some(unranked), some(unranked)) == 1 and map.has(3)
+}
+
+test "removing a range releases its values at once, and taking one doesn't"
+    with Desk = FakeDesk {} {
+  var tickets = VebMap<Ticket>.new(4)
+  for rank in 1..=5 { _ = tickets.insert(rank, ticket(rank)) }
+
+  taken = try tickets.take_first_in(2, 4)
+  expect Desk.ranks == []
+  tickets.remove_all_in(2, 4)
+  expect Desk.ranks == [3, 4]
+  tickets.clear()
+  expect Desk.ranks == [3, 4, 1, 5] and taken.value.rank == 2
 }

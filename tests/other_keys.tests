@@ -1,0 +1,49 @@
+// What a KeyedMap adds to a VebMap: keys of the user's own type, and their conversion.
+
+import sim
+import veb/keyed { KeyedMap }
+import ./fixtures { Time, first_byte, hour_of_day, shifted }
+
+fn minute_of_day(time: Time) -> Int { time.hour * 60 + time.minute }
+
+test "a record can be a key, and its value can be changed in place" {
+  var alarms = KeyedMap<Time, Text>.new(11, minute_of_day)
+  alarms.insert(Time { hour: 13, minute: 5 }, "lunch")
+  alarms.insert(Time { hour: 7, minute: 30 }, "wake")
+  if edit alarms.get(Time { hour: 13, minute: 5 }) is some(label) { label.add(" with Ann") }
+
+  next = try alarms.successor(Time { hour: 9, minute: 0 })
+  expect next.key == Time { hour: 13, minute: 5 } and next.value == "lunch with Ann"
+}
+
+test "a map reports its width and its largest integer" {
+  (width, max_int) = each((0, 0), (7, 127), (20, 1_048_575))
+  map = KeyedMap<i8, u8>.new(width, shifted)
+  expect map.width() == width and map.max_int() == max_int
+}
+
+test "two keys that share an integer are the same key" {
+  var alarms = KeyedMap<Time, Text>.new(5, hour_of_day)
+  alarms.insert(Time { hour: 7, minute: 0 }, "wake")
+  expect alarms.insert(Time { hour: 7, minute: 30 }, "leave") == "wake"
+  expect alarms.size() == 1 and alarms.minimum()?.key == Time { hour: 7, minute: 30 }
+}
+
+test "no call allocates, if the keys own no memory" {
+  var map = KeyedMap<i8, u8>.new(8, shifted)
+  allocated = sim.bytes_allocated(() => {
+    for key in [i8(5), -7, 5] { map.insert(key, 1) }
+    _ = (map.has(5), map.get(5), map.minimum(), map.maximum())
+    _ = (map.successor(0), map.predecessor(0))
+    _ = (map.move(5, 6), map.move(6, 5), map.move(6, 5))
+    for key in [i8(5), -7, 5] { map.remove(key) }
+  })
+
+  expect allocated == 0
+}
+
+test "finding the minimum doesn't copy its key" {
+  var map = KeyedMap<Text, u8>.new(8, first_byte)
+  map.insert("a".repeat(1000), 1)
+  expect sim.bytes_allocated(() => { _ = map.minimum() }) == 0
+}
