@@ -64,6 +64,15 @@ test "moving a key to itself changes nothing" {
   expect contents(map) == "0: a, 63: b, 64: c, 200: d" and map.size == 4
 }
 
+test "a 0-bit map's only key has no neighbors, and can only move to itself" {
+  var map = VebMap<Text>.new(0)
+  map.insert(0, "a")
+  expect map.successor(0) is none and map.predecessor(0) is none
+  expect map.move(0, 0) == :moved
+  expect map.move(0, 1) fails OutOfRange { key: 1, max_key: 0 }
+  expect contents(map) == "0: a"
+}
+
 // These are an old key, a new key and the one that's named, for a map whose largest key is 255. It
 // has an entry at 64, and none at 5.
 const refused_moves: List<(Int, Int, Int)> = [

@@ -1,6 +1,7 @@
 // What a KeyedMap adds to a VebMap: keys of the user's own type, and their conversion.
 
 import sim
+import veb { OutOfRange }
 import veb/keyed { KeyedMap }
 import ./fixtures { Time, first_byte, hour_of_day, shifted }
 
@@ -27,6 +28,26 @@ test "two keys that share an integer are the same key" {
   alarms.insert(Time { hour: 7, minute: 0 }, "wake")
   expect alarms.insert(Time { hour: 7, minute: 30 }, "leave") == "wake"
   expect alarms.size() == 1 and alarms.minimum()?.key == Time { hour: 7, minute: 30 }
+}
+
+fn above_1000(key: Int) -> Int { key - 1000 }
+
+test "a refusal names the key's integer, and not the key" {
+  var map = KeyedMap<Int, Text>.new(8, above_1000)
+  map.insert(1000, "a")
+  map.insert(1255, "b")
+  expect map.insert(999, "c") fails OutOfRange { key: -1, max_key: 255 }
+  expect map.successor(1256) fails OutOfRange { key: 256, max_key: 255 }
+  expect map.size() == 2 and map.successor(1000)?.key == 1255
+}
+
+test "a key that a search found can be passed to a removal" {
+  var map = KeyedMap<Text, Int>.new(8, first_byte)
+  for (name, number) in [("ant", 1), ("bee", 2), ("cat", 3)] { map.insert(name, number) }
+
+  found = try map.successor("axe")
+  expect map.remove(found.key) == 2
+  expect map.upward().map(entry => "{entry.key}: {entry.value}") == ["ant: 1", "cat: 3"]
 }
 
 test "no call allocates, if the keys own no memory" {

@@ -47,6 +47,17 @@ test "a walk can stop at any point, and one that has ended stays ended" {
   expect walk.next() is none and walk.next() is none
 }
 
+test "two walks can take turns, and pass each other" {
+  var map = VebMap<Text>.new(8)
+  for key in [1, 2, 9] { map.insert(key, "a") }
+
+  var up = map.upward(), down = map.downward()
+  expect up.next()?.key == 1 and down.next()?.key == 9
+  expect up.next()?.key == 2 and down.next()?.key == 2
+  expect up.next()?.key == 9 and down.next()?.key == 1
+  expect up.next() is none and down.next() is none
+}
+
 test "taking an entry removes just that one" {
   var map = five_letters()
   expect map.take_first_in(1, 100) == TakenEntry<Int, Text> { key: 63, value: "b" }
