@@ -1,6 +1,6 @@
-// This needs the map's private fields. The other tests are in tests/, by subject.
+// This needs the map's private fields. The other tests are in test/maps/, by subject.
 
-import ./tests/fixtures { shifted }
+import ./test/maps/fixtures { shifted }
 
 test "a key whose integer is out of range is refused, and nothing changes" {
   var map = KeyedMap<i8, u8>.new(7, shifted)

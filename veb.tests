@@ -1,4 +1,4 @@
-// These need the module's private parts. The other tests are in tests/, by subject.
+// These need the module's private parts. The other tests are in test/maps/, by subject.
 
 test "a key that's out of range is refused, and nothing changes" {
   width = each(0, 1, 6, 12, 13)

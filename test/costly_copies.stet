@@ -3,7 +3,7 @@
 
 import cores
 import veb { OutOfRange, VebMap }
-import ./work/timing { check, run_within }
+import ./helpers/timing { check, run_within }
 
 const insertions = 100
 const time_limit = 100ms

@@ -6,7 +6,7 @@ set -eu
 scratch=$(mktemp -d)
 trap 'rm -rf "$scratch"' EXIT
 
-stet build test/work/peak_memory.stet -o "$scratch/peak_memory"
+stet build bench/memory/main.stet -o "$scratch/peak_memory"
 
 # Takes a kind of map, the size of a value and the size of a key.
 check() {

@@ -1,6 +1,6 @@
 // Holds a move to the same work as an insertion or a removal, however far apart its keys are.
 
-import ./work/counting
+import ./helpers/counting
 
 fn main() {
   // Choosing a KEY and printing an outcome both count as work, and are no part of the move. So each

@@ -2,7 +2,7 @@
 
 import veb { VebMap }
 import veb/keyed { KeyedMap }
-import ./work/timing { check, repeat_in_time }
+import ./helpers/timing { check, repeat_in_time }
 
 fn same(key: i32) -> Int { key }
 

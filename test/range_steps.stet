@@ -1,7 +1,7 @@
 // Holds finding or taking an entry in a range to the same work as a call on one key. A walk or a
 // removal is allowed that much once, and again for each entry that it visits.
 
-import ./work/counting
+import ./helpers/counting
 
 fn main() {
   counting.check_on_every_map([

@@ -2,7 +2,7 @@
 // hours.
 
 import veb { VebMap }
-import ./work/timing { check, repeat_in_time }
+import ./helpers/timing { check, repeat_in_time }
 
 fn walk_and_clear_two_far_keys() {
   var map = VebMap<u8>.new(28)

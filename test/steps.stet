@@ -1,6 +1,6 @@
 // Holds the work of each call on one key to the logarithm of the map's width.
 
-import ./work/counting
+import ./helpers/counting
 
 fn main() {
   counting.check_on_every_map([

@@ -1,5 +1,5 @@
 // Makes one 24-bit map, of the kind that its argument names, and prints the most memory that the
-// process has used, in bytes.
+// process has used, in bytes. test/memory.sh checks README.md's estimates with it.
 
 import unix
 import veb { VebMap }
