@@ -340,7 +340,7 @@ moving it that way is proved never to allocate, even in the caller's code.
   fails, since Stet doesn't use this package's claims there. Write `must only panic explicitly`.
 
 ## What's only tested
-- **That the steps are bounded by the logarithm of the width.** test/steps.stet counts the work of
+- **That the steps are bounded by the logarithm of the width.** test/single_key_steps.stet counts the work of
   single calls on empty, sparse and crowded maps of 6 to 28 bits, and allows a fixed amount for each
   doubling of the width. Another test counts the calls between the levels that a summary is built
   from, as trees of one to four of them fill and empty, and allows at most six for each.

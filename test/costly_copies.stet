@@ -3,7 +3,8 @@
 
 import cores
 import veb { OutOfRange, VebMap }
-import ./helpers/timing { check, run_within }
+import ./helpers/answers { check }
+import ./helpers/timing { run_within }
 
 const insertions = 100
 const time_limit = 100ms

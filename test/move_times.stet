@@ -2,7 +2,10 @@
 
 import veb { VebMap }
 import veb/keyed { KeyedMap }
-import ./helpers/timing { check, repeat_in_time }
+import ./helpers/answers { check }
+import ./helpers/timing { repeat_within }
+
+const time_limit = 10s
 
 fn same(key: i32) -> Int { key }
 
@@ -14,7 +17,7 @@ fn main() {
 fn move_by_key() {
   var map = VebMap<Char>.new(28)
   map.insert(0, 'a')
-  repeat_in_time("moving an entry across the widest map and back", () => {
+  repeat_within(time_limit, "moving an entry across the widest map and back", () => {
     check(map.move(0, 268_435_455) == :moved, "move")
     check(map.move(268_435_455, 0) == :moved, "move")
   })
@@ -25,7 +28,7 @@ fn move_by_key() {
 fn move_what_was_found() {
   var map = KeyedMap<i32, Char>.new(28, same)
   map.insert(0, 'a')
-  repeat_in_time("finding an entry and moving it across the widest map and back", () => {
+  repeat_within(time_limit, "moving a found entry across the widest map and back", () => {
     for new_key in [i32(268_435_455), 0] {
       found = map.maximum() else panic("the map has an entry")
       check(map.move_from(map.position_of(found.key), new_key) == :moved, "move_from")

@@ -2,11 +2,14 @@
 // hours.
 
 import veb { VebMap }
-import ./helpers/timing { check, repeat_in_time }
+import ./helpers/answers { check }
+import ./helpers/timing { repeat_within }
+
+const time_limit = 10s
 
 fn walk_and_clear_two_far_keys() {
   var map = VebMap<u8>.new(28)
-  repeat_in_time("walking and clearing two far keys", () => {
+  repeat_within(time_limit, "walking and clearing two far keys", () => {
     map.insert(0, 1)
     map.insert(268_435_455, 2)
 
@@ -23,7 +26,7 @@ fn stop_early_in_a_full_map() {
   var map = VebMap<Int>.new(16)
   for key in 0..=map.max_key() { map.insert(key, key) }
 
-  repeat_in_time("stopping early in a full map", () => {
+  repeat_within(time_limit, "stopping early in a full map", () => {
     var met = 0
     for entry in map.upward() {
       check(entry.key == met and entry.value == met, "upward")

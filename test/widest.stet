@@ -1,14 +1,9 @@
 // Fills the widest map with every key, and then empties it, checking the answers on the way.
 
 import veb { VebMap }
+import ./helpers/answers { check }
 
 const key_count = 1 << veb.max_width
-
-data WrongAnswer { call: Text, key: Int }
-
-fn check(is_right: Bool, call: Str, key: Int) {
-  if not is_right { fail WrongAnswer { call, key } }
-}
 
 fn value_for(key: Int) -> u8 { u8(key % 251) }
 

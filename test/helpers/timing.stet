@@ -1,22 +1,16 @@
 // Holds a job, or a million rounds of one, to a time limit.
 
 const rounds = 1_000_000
-const time_limit = 10s
 
-data WrongAnswer { call: Text }
 data TooSlow { job: Text, took: Duration }
 
-pub fn check(is_right: Bool, call: Str) {
-  if not is_right { fail WrongAnswer { call } }
-}
-
-// Gives up as soon as the time has run out.
-pub fn repeat_in_time<E>(job: Str, round: fn() fails E) {
+// The limit is for all of the rounds together. This gives up as soon as the time has run out.
+pub fn repeat_within<E>(limit: Duration, job: Str, round: fn() fails E) {
   start = Clock.monotonic()
   for _ in 0..rounds {
     round()
     took = Clock.monotonic() - start
-    if took >= time_limit { fail TooSlow { job, took } }
+    if took >= limit { fail TooSlow { job, took } }
   }
 
   Log.line("{job} took {Clock.monotonic() - start}")
