@@ -6,27 +6,38 @@ import veb/keyed { KeyedEntry, KeyedMap, KeyedWalk }
 
 fn name_length(name: Text) -> Int { name.size }
 
+// Each key or value that the map keeps is a separate argument, since using one twice would copy it.
 fn make_every_call(
   edit map: KeyedMap<Text, Text>,
-  key: Text,
-  take new_key: Text,
+  low: Text,
+  high: Text,
+  take inserted_key: Text,
   take value: Text,
+  take moved_key: Text,
+  take moved_again_key: Text,
 ) {
   claim terminates
   claim never allocates
 
-  map.insert(new_key, value)
-  if edit map.get(key) is some(stored) { stored.clear() }
-  _ = (map.has(key), map.size(), map.is_empty(), map.width(), map.max_int())
-  _ = (map.minimum(), map.maximum(), map.successor(key), map.predecessor(key))
-  map.remove(key)
-}
+  map.insert(inserted_key, value)
+  if edit map.get(low) is some(stored) { stored.clear() }
+  _ = (map.has(low), map.size(), map.is_empty(), map.width(), map.max_int())
+  _ = (map.minimum(), map.maximum(), map.successor(low), map.predecessor(low))
 
-fn make_a_move(edit map: KeyedMap<Text, Text>, old_key: Text, take new_key: Text) {
-  claim terminates
-  claim never allocates
+  _ = map.move(low, moved_key)
+  _ = map.move_from(map.position_of(high), moved_again_key)
 
-  _ = map.move(old_key, new_key)
+  _ = (map.first_in(low, high), map.last_in(low, none), map.at_or_above(low), map.at_or_below(high))
+  _ = take_a_step(map.upward())
+  _ = take_a_step(map.downward())
+  _ = take_a_step(map.upward_in(low, high))
+  _ = take_a_step(map.downward_in(none, high))
+
+  map.remove(low)
+  _ = (map.take_first_in(low, high), map.take_last_in(low, high))
+  _ = (map.take_minimum(), map.take_maximum())
+  map.remove_all_in(low, high)
+  map.clear()
 }
 
 type Search =
@@ -60,27 +71,11 @@ fn find_and_move(edit map: KeyedMap<Text, Text>, search: Search, key: Text, take
   if found is some(entry) { _ = map.move_from(map.position_of(entry.key), new_key) }
 }
 
-fn make_every_call_on_a_range(edit map: KeyedMap<Text, Text>, low: Text, high: Text) {
-  claim terminates
-  claim never allocates
-
-  _ = (map.first_in(low, high), map.last_in(low, none), map.at_or_above(low), map.at_or_below(high))
-  _ = take_a_step(map.upward())
-  _ = take_a_step(map.downward())
-  _ = take_a_step(map.upward_in(low, high))
-  _ = take_a_step(map.downward_in(none, high))
-  _ = (map.take_first_in(low, high), map.take_last_in(low, high))
-  _ = (map.take_minimum(), map.take_maximum())
-  map.remove_all_in(low, high)
-  map.clear()
-}
-
 fn take_a_step(take walk: KeyedWalk<Text, Text>) -> KeyedEntry<Text, Text>? { walk.next() }
 
 fn main() {
   var map = KeyedMap<Text, Text>.new(4, name_length)
-  make_every_call(edit map, "gull", "heron", "wader")
-  make_a_move(edit map, "heron", "tern")
+  map.insert("tern", "seabird")
   for search in Search.all { find_and_move(edit map, search, "gull", "crake") }
-  make_every_call_on_a_range(edit map, "gull", "plover")
+  make_every_call(edit map, "heron", "plover", "gull", "seabird", "avocet", "egret")
 }

@@ -56,8 +56,18 @@ test "no call allocates, if the keys own no memory" {
     for key in [i8(5), -7, 5] { map.insert(key, 1) }
     _ = (map.has(5), map.get(5), map.minimum(), map.maximum())
     _ = (map.successor(0), map.predecessor(0))
+    _ = (map.size(), map.is_empty(), map.width(), map.max_int())
     _ = (map.move(5, 6), map.move(6, 5), map.move(6, 5))
     for key in [i8(5), -7, 5] { map.remove(key) }
+
+    for key in -5..=5 { map.insert(i8(key), 1) }
+    _ = map.move_from(map.position_of(4), 5)
+    _ = (map.first_in(-1, 1), map.last_in(-1, 1), map.at_or_above(0), map.at_or_below(0))
+    _ = (map.upward().count(), map.upward_in(-1, 1).count())
+    _ = (map.downward().count(), map.downward_in(-1, 1).count())
+    _ = (map.take_first_in(-1, 1), map.take_last_in(-1, 1), map.take_minimum(), map.take_maximum())
+    map.remove_all_in(0, none)
+    map.clear()
   })
 
   expect allocated == 0
