@@ -4,7 +4,9 @@ pub module
 
 import ./veb { Entry, MoveOutcome, OutOfRange, TakenEntry, VebMap, Walk, Width }
 
-// Its methods are VebMap's. They fail with OutOfRange if a key's integer doesn't fit the width.
+// It keeps each entry in a VebMap under the key's integer, and passes its calls on to that, so they
+// fail with OutOfRange if the integer doesn't fit the width. It adds `position_of` and `move_from`,
+// and describes itself by `size()`, `width()` and `max_int()`.
 pub type KeyedMap<K: Owned, V: Owned> { to_int: fn(K) -> Int, entries: VebMap<Stored<K, V>> }
   claim every pub method except [get] {
     if (old self).is_valid() { @is_valid() }

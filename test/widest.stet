@@ -10,7 +10,7 @@ fn value_for(key: Int) -> u8 { u8(key % 251) }
 fn main() {
   var map = VebMap<u8>.new(veb.max_width)
 
-  // Each key is a new minimum, which pushes the last one down into the clusters.
+  // Going downward makes each key a new minimum. The second filling, below, goes upward.
   for key in reverse 0..key_count {
     check(map.insert(key, value_for(key)) is none, "insert", key)
   }

@@ -1,4 +1,5 @@
-// The smallest cluster: 4,096 keys, packed into 64 words with a bit for each key.
+// A cluster of 4,096 keys, packed into 64 words with a bit for each key. It serves only in a
+// Summary, since a KeyTree lays out its own blocks.
 //
 // One instruction finds a word's first or last bit, so a block needs no stored minimum or maximum.
 // That makes updates about twice as fast as they are with a Node over single words.

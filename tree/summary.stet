@@ -5,7 +5,9 @@ import ./cluster { Cluster }
 import ./node { Node }
 import ./word { Word }
 
-pub type Summary = up_to_6(Word) | up_to_12(Block) | up_to_24(Node<Block>)
+// Its keys are the indexes of blocks, so they're narrower than the map's. A word serves a map of up
+// to 18 bits, a block one of up to 24, and a node any that's wider.
+pub type Summary = word(Word) | block(Block) | node(Node<Block>)
 
 // These two are called whenever a block gains or loses a key. One word is quicker to write every
 // time than to branch around. The larger summaries are only changed if they have to be.
@@ -14,7 +16,7 @@ pub inline fn Summary.record_insert(edit self, block: Int, was_empty: Bool) {
   claim @is_valid() and @capacity() == (old self).capacity()
   claim every other: Int { @holds(other) == ((old self).holds(other) or other == block) }
 
-  if edit self is :up_to_6(word) { word.include(block) } else if was_empty { @insert(block) }
+  if edit self is :word(word) { word.include(block) } else if was_empty { @insert(block) }
 }
 
 pub inline fn Summary.record_remove(edit self, block: Int, is_empty: Bool) {
@@ -24,7 +26,7 @@ pub inline fn Summary.record_remove(edit self, block: Int, is_empty: Bool) {
     @holds(other) == ((old self).holds(other) and not (is_empty and other == block))
   }
 
-  if edit self is :up_to_6(word) {
+  if edit self is :word(word) {
     word.remove_if(block, is_empty)
   } else if is_empty {
     @remove(block)
@@ -32,91 +34,91 @@ pub inline fn Summary.record_remove(edit self, block: Int, is_empty: Bool) {
 }
 
 pub Summary is Cluster {
-  max_width = 24
+  max_width = Node<Block>.max_width
 
   spec fn holds(self, key: Int) -> Bool {
     match self {
-      :up_to_6(set) => set.holds(key)
-      :up_to_12(set) => set.holds(key)
-      :up_to_24(set) => set.holds(key)
+      :word(set) => set.holds(key)
+      :block(set) => set.holds(key)
+      :node(set) => set.holds(key)
     }
   }
 
   spec fn capacity(self) -> Int {
     match self {
-      :up_to_6(set) => set.capacity()
-      :up_to_12(set) => set.capacity()
-      :up_to_24(set) => set.capacity()
+      :word(set) => set.capacity()
+      :block(set) => set.capacity()
+      :node(set) => set.capacity()
     }
   }
 
   spec fn is_valid(self) -> Bool {
     match self {
-      :up_to_6(set) => set.is_valid()
-      :up_to_12(set) => set.is_valid()
-      :up_to_24(set) => set.is_valid()
+      :word(set) => set.is_valid()
+      :block(set) => set.is_valid()
+      :node(set) => set.is_valid()
     }
   }
 
   fn empty(width: Int) -> Summary {
-    if width <= 6 { return :up_to_6(Word.empty(width)) }
-    if width <= 12 { return :up_to_12(Block.empty(width)) }
-    :up_to_24(Node<Block>.empty(width))
+    if width <= Word.max_width { return :word(Word.empty(width)) }
+    if width <= Block.max_width { return :block(Block.empty(width)) }
+    :node(Node<Block>.empty(width))
   }
 
   fn is_empty(self) -> Bool {
     match self {
-      :up_to_6(set) => set.is_empty()
-      :up_to_12(set) => set.is_empty()
-      :up_to_24(set) => set.is_empty()
+      :word(set) => set.is_empty()
+      :block(set) => set.is_empty()
+      :node(set) => set.is_empty()
     }
   }
 
   inline fn minimum(self) -> Int {
     match self {
-      :up_to_6(set) => set.minimum()
-      :up_to_12(set) => set.minimum()
-      :up_to_24(set) => set.minimum()
+      :word(set) => set.minimum()
+      :block(set) => set.minimum()
+      :node(set) => set.minimum()
     }
   }
 
   inline fn maximum(self) -> Int {
     match self {
-      :up_to_6(set) => set.maximum()
-      :up_to_12(set) => set.maximum()
-      :up_to_24(set) => set.maximum()
+      :word(set) => set.maximum()
+      :block(set) => set.maximum()
+      :node(set) => set.maximum()
     }
   }
 
   fn insert(edit self, key: Int) {
     match edit self {
-      :up_to_6(set) => set.insert(key)
-      :up_to_12(set) => set.insert(key)
-      :up_to_24(set) => set.insert(key)
+      :word(set) => set.insert(key)
+      :block(set) => set.insert(key)
+      :node(set) => set.insert(key)
     }
   }
 
   fn remove(edit self, key: Int) {
     match edit self {
-      :up_to_6(set) => set.remove(key)
-      :up_to_12(set) => set.remove(key)
-      :up_to_24(set) => set.remove(key)
+      :word(set) => set.remove(key)
+      :block(set) => set.remove(key)
+      :node(set) => set.remove(key)
     }
   }
 
   fn successor(self, key: Int) -> Int? {
     match self {
-      :up_to_6(set) => set.successor(key)
-      :up_to_12(set) => set.successor(key)
-      :up_to_24(set) => set.successor(key)
+      :word(set) => set.successor(key)
+      :block(set) => set.successor(key)
+      :node(set) => set.successor(key)
     }
   }
 
   fn predecessor(self, key: Int) -> Int? {
     match self {
-      :up_to_6(set) => set.predecessor(key)
-      :up_to_12(set) => set.predecessor(key)
-      :up_to_24(set) => set.predecessor(key)
+      :word(set) => set.predecessor(key)
+      :block(set) => set.predecessor(key)
+      :node(set) => set.predecessor(key)
     }
   }
 }
