@@ -8,6 +8,7 @@ pub module
 
 import ./tree/cluster { Cluster }
 import ./tree/key_tree { KeyTree }
+import ./tree/word { keys_per_word }
 
 // Each bit doubles a map's memory. At this width, a map of Ints takes 2.3 GiB even when empty.
 pub const max_width = 28
@@ -42,7 +43,7 @@ pub type VebMap<V: Owned> {
   slots: List<V?>,
   // The keys whose slots are filled, in order.
   keys: KeyTree,
-} where slots.size == 1 << width and slots.size <= keys.words.size * 64
+} where slots.size == 1 << width and slots.size <= keys.words.size * keys_per_word
   claim @size == @slots.count(slot => slot is not none)
   claim @keys.is_valid()
   claim every key: Int {

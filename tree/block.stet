@@ -5,21 +5,32 @@
 // That makes updates about twice as fast as they are with a Node over single words.
 
 import ./cluster { Cluster }
-import ./word { bits_above, bits_below, highest_bit, lowest_bit, with_bit, without_bit }
+import ./word {
+  bits_above, bits_below, highest_bit, keys_per_word, lowest_bit, position_mask, with_bit,
+  without_bit, word_width,
+}
 
-pub type Block { summary: u64, words: [u64; 64] }
+// A block has as many words as a word has keys, so that one more word can say which are in use.
+pub const words_per_block = keys_per_word
+pub const keys_per_block = words_per_block * keys_per_word
+pub const block_width = 2 * word_width
+
+pub type Block { summary: u64, words: [u64; words_per_block] }
 
 pub Block is Cluster {
-  max_width = 12
+  max_width = block_width
 
-  spec fn holds(self, key: Int) -> Bool { 0 <= key < 4096 and has_bit(@words[key / 64], key % 64) }
-  spec fn capacity(self) -> Int { 4096 }
-
-  spec fn is_valid(self) -> Bool {
-    every word in 0..64 { has_bit(@summary, word) == (@words[word] != 0) }
+  spec fn holds(self, key: Int) -> Bool {
+    0 <= key < keys_per_block and has_bit(@words[key / keys_per_word], key % keys_per_word)
   }
 
-  fn empty(_width: Int) -> Block { Block { summary: 0, words: [0; 64] } }
+  spec fn capacity(self) -> Int { keys_per_block }
+
+  spec fn is_valid(self) -> Bool {
+    every word in 0..words_per_block { has_bit(@summary, word) == (@words[word] != 0) }
+  }
+
+  fn empty(_width: Int) -> Block { Block { summary: 0, words: [0; words_per_block] } }
 
   fn is_empty(self) -> Bool { @summary == 0 }
 
@@ -59,22 +70,22 @@ pub Block is Cluster {
 }
 
 fn Block.first_key_in(self, word: Int) -> Int {
-  proved require 0 <= word < 64 and @words[word] != 0
+  proved require 0 <= word < words_per_block and @words[word] != 0
 
   join(word, lowest_bit(@words[word]))
 }
 
 fn Block.last_key_in(self, word: Int) -> Int {
-  proved require 0 <= word < 64 and @words[word] != 0
+  proved require 0 <= word < words_per_block and @words[word] != 0
 
   join(word, highest_bit(@words[word]))
 }
 
 // A key's word, and its bit in that word.
-fn split(key: Int) -> (Int, Int) { (key >> 6, key & 63) }
+fn split(key: Int) -> (Int, Int) { (key >> word_width, key & position_mask) }
 
 fn join(word: Int, bit: Int) -> Int {
-  proved require 0 <= word < 64 and 0 <= bit < 64
+  proved require 0 <= word < words_per_block and 0 <= bit < keys_per_word
 
-  word * 64 + bit
+  word * keys_per_word + bit
 }

@@ -4,9 +4,13 @@
 // It differs from a Node in two ways, both for speed. Its blocks lie end to end in one list of
 // words, and its first key stays in its block. So any key's bit is found by a shift and one load.
 
-import ./cluster { Cluster }
+import ./block { block_width, keys_per_block, words_per_block }
+import ./cluster { Cluster, max_key_width }
 import ./summary { Summary }
-import ./word { bits_above, bits_below, highest_bit, lowest_bit, with_bit, without_bit }
+import ./word {
+  bits_above, bits_below, highest_bit, keys_per_word, lowest_bit, position_mask, with_bit,
+  without_bit, word_width,
+}
 
 const no_minimum = Int.max_value()
 const no_maximum = -1
@@ -16,37 +20,38 @@ pub type KeyTree {
   last: Int,
   // A bit for each key.
   pub readonly words: List<u64>,
-  // For each block, a bit for each of its 64 words that isn't 0.
+  // For each block, a bit for each of its words that isn't 0.
   blocks: List<u64>,
   // The indexes of the blocks that aren't empty.
   summary: Summary,
-} where words.size == blocks.size * 64 and blocks.size <= 1 << Summary.max_width
+} where words.size == blocks.size * words_per_block and blocks.size <= 1 << Summary.max_width
 
 pub inline fn KeyTree.has(self, key: Int) -> Bool {
   proved require 0 <= key < @capacity()
   claim result == @holds(key)
 
-  (@words[key >> 6] >> (key & 63)) & 1 == 1
+  (@words[key >> word_width] >> (key & position_mask)) & 1 == 1
 }
 
 pub KeyTree is Cluster {
   // A little more than a map can ask for.
-  max_width = 30
+  max_width = max_key_width
 
   spec fn holds(self, key: Int) -> Bool {
-    0 <= key < @words.size * 64 and has_bit(@words[key / 64], key % 64)
+    0 <= key < @words.size * keys_per_word
+      and has_bit(@words[key / keys_per_word], key % keys_per_word)
   }
 
-  spec fn capacity(self) -> Int { @words.size * 64 }
+  spec fn capacity(self) -> Int { @words.size * keys_per_word }
   spec fn is_valid(self) -> Bool { @has_valid_parts() and @has_valid_ends() }
 
   fn empty(width: Int) -> KeyTree {
-    index_width = max(width - 12, 0)
+    index_width = max(width - block_width, 0)
     block_count = 1 << index_width
     KeyTree {
       first: no_minimum,
       last: no_maximum,
-      words: List.filled(block_count * 64, u64(0)),
+      words: List.filled(block_count * words_per_block, u64(0)),
       blocks: List.filled(block_count, u64(0)),
       summary: Summary.empty(index_width),
     }
@@ -65,10 +70,10 @@ pub KeyTree is Cluster {
 
     (@first, @last) = (min(@first, key), max(@last, key))
 
-    (word, block) = (key >> 6, key >> 12)
+    (word, block) = (key >> word_width, key >> block_width)
     was_empty = @blocks[block] == 0
-    @words[word] = with_bit(@words[word], key & 63)
-    @blocks[block] = with_bit(@blocks[block], word & 63)
+    @words[word] = with_bit(@words[word], key & position_mask)
+    @blocks[block] = with_bit(@blocks[block], word & position_mask)
     @summary.record_insert(block, was_empty)
   }
 
@@ -76,14 +81,14 @@ pub KeyTree is Cluster {
     claim @is_valid() and @capacity() == (old self).capacity()
     claim every other: Int { @holds(other) == ((old self).holds(other) and other != key) }
 
-    (word, block) = (key >> 6, key >> 12)
-    @words[word] = without_bit(@words[word], key & 63)
-    @blocks[block] = without_bit(@blocks[block], word & 63, only_if: @words[word] == 0)
+    (word, block) = (key >> word_width, key >> block_width)
+    @words[word] = without_bit(@words[word], key & position_mask)
+    @blocks[block] = without_bit(@blocks[block], word & position_mask, only_if: @words[word] == 0)
     @summary.record_remove(block, is_empty: @blocks[block] == 0)
     prove @has_valid_parts()
     prove every other: Int { @holds(other) == ((old self).holds(other) and other != key) }
     prove every other: Int {
-      if @holds(other) { @summary.holds(other / 4096) }
+      if @holds(other) { @summary.holds(other / keys_per_block) }
     }
 
     if @first == @last {
@@ -101,12 +106,15 @@ pub KeyTree is Cluster {
       if @holds(other) and key < other { result is some(found) and found <= other }
     }
 
-    (word, block) = (key >> 6, key >> 12)
-    later_keys = bits_above(@words[word], key & 63)
-    if later_keys != 0 { return word * 64 + lowest_bit(later_keys) }
+    (word, block) = (key >> word_width, key >> block_width)
+    later_keys = bits_above(@words[word], key & position_mask)
+    if later_keys != 0 { return word * keys_per_word + lowest_bit(later_keys) }
 
-    later_words = bits_above(@blocks[block], word & 63)
-    if later_words != 0 { return @first_in_word(block * 64 + lowest_bit(later_words)) }
+    later_words = bits_above(@blocks[block], word & position_mask)
+    if later_words != 0 {
+      return @first_in_word(block * words_per_block + lowest_bit(later_words))
+    }
+
     @first_after_block(block)
   }
 
@@ -116,13 +124,13 @@ pub KeyTree is Cluster {
       if @holds(other) and other < key { result is some(found) and other <= found }
     }
 
-    (word, block) = (key >> 6, key >> 12)
-    earlier_keys = bits_below(@words[word], key & 63)
-    if earlier_keys != 0 { return word * 64 + highest_bit(earlier_keys) }
+    (word, block) = (key >> word_width, key >> block_width)
+    earlier_keys = bits_below(@words[word], key & position_mask)
+    if earlier_keys != 0 { return word * keys_per_word + highest_bit(earlier_keys) }
 
-    earlier_words = bits_below(@blocks[block], word & 63)
+    earlier_words = bits_below(@blocks[block], word & position_mask)
     if earlier_words != 0 {
-      return @last_in_word(block * 64 + highest_bit(earlier_words))
+      return @last_in_word(block * words_per_block + highest_bit(earlier_words))
     }
 
     @last_before_block(block)
@@ -132,9 +140,9 @@ pub KeyTree is Cluster {
 // Few searches get this far, so these two aren't forced into the callers' loops.
 fn KeyTree.first_after_block(self, block: Int) -> Int? {
   proved require @has_valid_parts() and 0 <= block < @blocks.size
-  claim if result is some(found) { @holds(found) and block < found / 4096 }
+  claim if result is some(found) { @holds(found) and block < found / keys_per_block }
   claim every key: Int {
-    if @holds(key) and block < key / 4096 { result is some(found) and found <= key }
+    if @holds(key) and block < key / keys_per_block { result is some(found) and found <= key }
   }
 
   @first_in_block(try @summary.successor(block))
@@ -142,9 +150,9 @@ fn KeyTree.first_after_block(self, block: Int) -> Int? {
 
 fn KeyTree.last_before_block(self, block: Int) -> Int? {
   proved require @has_valid_parts() and 0 <= block < @blocks.size
-  claim if result is some(found) { @holds(found) and found / 4096 < block }
+  claim if result is some(found) { @holds(found) and found / keys_per_block < block }
   claim every key: Int {
-    if @holds(key) and key / 4096 < block { result is some(found) and key <= found }
+    if @holds(key) and key / keys_per_block < block { result is some(found) and key <= found }
   }
 
   @last_in_block(try @summary.predecessor(block))
@@ -153,42 +161,42 @@ fn KeyTree.last_before_block(self, block: Int) -> Int? {
 // In each of these the index is checked first, which shows that the product can't overflow.
 inline fn KeyTree.first_in_block(self, block: Int) -> Int {
   proved require @has_valid_parts() and @summary.holds(block)
-  claim @holds(result) and result / 4096 == block
+  claim @holds(result) and result / keys_per_block == block
   claim every key: Int {
-    if @holds(key) and key / 4096 == block { result <= key }
+    if @holds(key) and key / keys_per_block == block { result <= key }
   }
 
-  @first_in_word(lowest_bit(@blocks[block]) + block * 64)
+  @first_in_word(lowest_bit(@blocks[block]) + block * words_per_block)
 }
 
 inline fn KeyTree.last_in_block(self, block: Int) -> Int {
   proved require @has_valid_parts() and @summary.holds(block)
-  claim @holds(result) and result / 4096 == block
+  claim @holds(result) and result / keys_per_block == block
   claim every key: Int {
-    if @holds(key) and key / 4096 == block { key <= result }
+    if @holds(key) and key / keys_per_block == block { key <= result }
   }
 
-  @last_in_word(highest_bit(@blocks[block]) + block * 64)
+  @last_in_word(highest_bit(@blocks[block]) + block * words_per_block)
 }
 
 inline fn KeyTree.first_in_word(self, word: Int) -> Int {
   proved require 0 <= word < @words.size and @words[word] != 0
-  claim @holds(result) and result / 64 == word
+  claim @holds(result) and result / keys_per_word == word
   claim every key: Int {
-    if @holds(key) and key / 64 == word { result <= key }
+    if @holds(key) and key / keys_per_word == word { result <= key }
   }
 
-  lowest_bit(@words[word]) + word * 64
+  lowest_bit(@words[word]) + word * keys_per_word
 }
 
 inline fn KeyTree.last_in_word(self, word: Int) -> Int {
   proved require 0 <= word < @words.size and @words[word] != 0
-  claim @holds(result) and result / 64 == word
+  claim @holds(result) and result / keys_per_word == word
   claim every key: Int {
-    if @holds(key) and key / 64 == word { key <= result }
+    if @holds(key) and key / keys_per_word == word { key <= result }
   }
 
-  highest_bit(@words[word]) + word * 64
+  highest_bit(@words[word]) + word * keys_per_word
 }
 
 // The claims are written in terms of these definitions, which are never compiled.
@@ -198,7 +206,7 @@ spec fn KeyTree.has_valid_parts(self) -> Bool {
   @summary.is_valid()
     and @blocks.size <= @summary.capacity()
     and (every word in 0..@words.size {
-      has_bit(@blocks[word / 64], word % 64) == (@words[word] != 0)
+      has_bit(@blocks[word / words_per_block], word % words_per_block) == (@words[word] != 0)
     })
     and every block: Int {
       @summary.holds(block) == (0 <= block < @blocks.size and @blocks[block] != 0)

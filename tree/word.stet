@@ -2,13 +2,18 @@
 
 import ./cluster { Cluster }
 
+// The number of a key's low bits that give its position in a word.
+pub const word_width = 6
+pub const keys_per_word = 1 << word_width
+pub const position_mask = keys_per_word - 1
+
 pub type Word { bits: u64 }
 
 pub Word is Cluster {
-  max_width = 6
+  max_width = word_width
 
   spec fn holds(self, key: Int) -> Bool { has_bit(@bits, key) }
-  spec fn capacity(self) -> Int { 64 }
+  spec fn capacity(self) -> Int { keys_per_word }
   spec fn is_valid(self) -> Bool { true }
 
   fn empty(_width: Int) -> Word { Word { bits: 0 } }
@@ -36,13 +41,13 @@ pub Word is Cluster {
 
 // Unlike `insert`, this doesn't mind if the word has the key already.
 pub fn Word.include(edit self, key: Int) {
-  proved require 0 <= key < 64
+  proved require 0 <= key < keys_per_word
 
   @bits = with_bit(@bits, key)
 }
 
 pub fn Word.remove_if(edit self, key: Int, condition: Bool) {
-  proved require 0 <= key < 64
+  proved require 0 <= key < keys_per_word
 
   @bits = without_bit(@bits, key, only_if: condition)
 }
