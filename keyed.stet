@@ -118,6 +118,9 @@ pub inline fn KeyedMap.position_of(self, key: K) -> Position { Position { number
 
 // Does what `move` does, given the old key's position. To move an entry that a search found without
 // copying its key, write `map.move_from(map.position_of(entry.key), new_key)`.
+//
+// Its claims are on `move`, which only calls this, since they're about a key and a position has
+// none. `keyed_move_both_ways` in proved.stet proves that the two agree.
 pub inline fn KeyedMap.move_from(edit self, position: Position, take new_key: K) -> MoveOutcome<V>
     fails OutOfRange {
   to = @to_int(new_key)
@@ -133,23 +136,15 @@ pub inline fn KeyedMap.move_from(edit self, position: Position, take new_key: K)
 }
 
 pub inline fn KeyedMap.minimum(self) -> KeyedEntry<K, V>? {
+  claim if @is_valid() { @is_first_in(result?.key, none, none) }
   claim if @is_valid() and result is some(entry) { @has_entry(entry.key, entry.value) }
-  claim every other: K {
-    if @is_valid() and @is_used(other) {
-      result is some(entry) and not @is_before(other, entry.key)
-    }
-  }
 
   with_own_key(try @entries.minimum())
 }
 
 pub inline fn KeyedMap.maximum(self) -> KeyedEntry<K, V>? {
+  claim if @is_valid() { @is_last_in(result?.key, none, none) }
   claim if @is_valid() and result is some(entry) { @has_entry(entry.key, entry.value) }
-  claim every other: K {
-    if @is_valid() and @is_used(other) {
-      result is some(entry) and not @is_before(entry.key, other)
-    }
-  }
 
   with_own_key(try @entries.maximum())
 }
@@ -157,15 +152,8 @@ pub inline fn KeyedMap.maximum(self) -> KeyedEntry<K, V>? {
 pub inline fn KeyedMap.successor(self, key: K) -> KeyedEntry<K, V>? fails OutOfRange {
   from self
   claim fails == not @accepts(key)
-  claim if succeeds and @is_valid() and result is some(entry) {
-    @has_entry(entry.key, entry.value) and @is_before(key, entry.key)
-  }
-
-  claim every other: K {
-    if succeeds and @is_valid() and @is_used(other) and @is_before(key, other) {
-      result is some(entry) and not @is_before(other, entry.key)
-    }
-  }
+  claim if succeeds and @is_valid() { @is_first_in_numbers(result?.key, @number_of(key) + 1, none) }
+  claim if succeeds and @is_valid() and result is some(entry) { @has_entry(entry.key, entry.value) }
 
   with_own_key(try @entries.successor(@to_int(key)))
 }
@@ -173,15 +161,8 @@ pub inline fn KeyedMap.successor(self, key: K) -> KeyedEntry<K, V>? fails OutOfR
 pub inline fn KeyedMap.predecessor(self, key: K) -> KeyedEntry<K, V>? fails OutOfRange {
   from self
   claim fails == not @accepts(key)
-  claim if succeeds and @is_valid() and result is some(entry) {
-    @has_entry(entry.key, entry.value) and @is_before(entry.key, key)
-  }
-
-  claim every other: K {
-    if succeeds and @is_valid() and @is_used(other) and @is_before(other, key) {
-      result is some(entry) and not @is_before(entry.key, other)
-    }
-  }
+  claim if succeeds and @is_valid() { @is_last_in_numbers(result?.key, none, @number_of(key) - 1) }
+  claim if succeeds and @is_valid() and result is some(entry) { @has_entry(entry.key, entry.value) }
 
   with_own_key(try @entries.predecessor(@to_int(key)))
 }
@@ -351,7 +332,7 @@ pub spec fn KeyedMap.has_entry(self, key: K, value: V) -> Bool {
 }
 
 pub spec fn KeyedMap.differs_only_at(self, key: K, before: KeyedMap<K, V>) -> Bool {
-  identical(@to_int, before.to_int) and @entries.differs_only_at(@number_of(key), before.entries)
+  @differs_only_at_pair(key, key, before)
 }
 
 pub spec fn KeyedMap.differs_only_at_pair(self, one: K, two: K, before: KeyedMap<K, V>) -> Bool {
@@ -386,19 +367,33 @@ pub spec fn KeyedMap.accepts_range(self, low: K?, high: K?) -> Bool {
 
 // Whether `found` is the first key in a range, or is none and the range has no entries.
 pub spec fn KeyedMap.is_first_in(self, found: K?, low: K?, high: K?) -> Bool {
-  (if found is some(key) { @is_used(key) and @is_between(key, low, high) }) and every other: K {
-    if @is_used(other) and @is_between(other, low, high) {
-      found is some(key) and not @is_before(other, key)
-    }
-  }
+  @is_first_in_numbers(found, @number_of_end(low), @number_of_end(high))
 }
 
 pub spec fn KeyedMap.is_last_in(self, found: K?, low: K?, high: K?) -> Bool {
-  (if found is some(key) { @is_used(key) and @is_between(key, low, high) }) and every other: K {
-    if @is_used(other) and @is_between(other, low, high) {
-      found is some(key) and not @is_before(key, other)
-    }
+  @is_last_in_numbers(found, @number_of_end(low), @number_of_end(high))
+}
+
+// The same, for a range whose ends are integers. A neighbor's range starts one integer away from
+// its key, and there may be no key for that.
+pub spec fn KeyedMap.is_first_in_numbers(self, found: K?, low: Int?, high: Int?) -> Bool {
+  (if found is some(key) { @is_used_in(key, low, high) }) and every other: K {
+    if @is_used_in(other, low, high) { found is some(key) and not @is_before(other, key) }
   }
+}
+
+pub spec fn KeyedMap.is_last_in_numbers(self, found: K?, low: Int?, high: Int?) -> Bool {
+  (if found is some(key) { @is_used_in(key, low, high) }) and every other: K {
+    if @is_used_in(other, low, high) { found is some(key) and not @is_before(key, other) }
+  }
+}
+
+spec fn KeyedMap.is_used_in(self, key: K, low: Int?, high: Int?) -> Bool {
+  @is_used(key) and veb.is_between(@number_of(key), low, high)
+}
+
+spec fn KeyedMap.number_of_end(self, end: K?) -> Int? {
+  if end is some(key) { @number_of(key) } else { none }
 }
 
 // Whether the map is `before` with just this entry gone.

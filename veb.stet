@@ -160,11 +160,8 @@ pub inline fn VebMap.move(edit self, old_key: Int, new_key: Int) -> MoveOutcome<
 
 // The entry with the smallest key.
 pub inline fn VebMap.minimum(self) -> Entry<Int, V>? {
+  claim @is_first_in(result?.key, none, none)
   claim if result is some(entry) { @has_entry(entry) }
-  claim every other: Int {
-    if @is_used(other) { result is some(entry) and entry.key <= other }
-  }
-
   claim terminates
   claim never allocates
 
@@ -173,11 +170,8 @@ pub inline fn VebMap.minimum(self) -> Entry<Int, V>? {
 
 // The entry with the largest key.
 pub inline fn VebMap.maximum(self) -> Entry<Int, V>? {
+  claim @is_last_in(result?.key, none, none)
   claim if result is some(entry) { @has_entry(entry) }
-  claim every other: Int {
-    if @is_used(other) { result is some(entry) and other <= entry.key }
-  }
-
   claim terminates
   claim never allocates
 
@@ -191,11 +185,8 @@ const prefetch_distance = 3
 pub inline fn VebMap.successor(self, key: Int) -> Entry<Int, V>? fails OutOfRange {
   claim fails == not @accepts(key)
   claim if fails OutOfRange(refusal) { refusal == @refusal_of(key) }
-  claim if succeeds and result is some(entry) { @has_entry(entry) and key < entry.key }
-  claim every other: Int {
-    if succeeds and @is_used(other) and key < other { result is some(entry) and entry.key <= other }
-  }
-
+  claim if succeeds { @is_first_in(result?.key, key + 1, none) }
+  claim if succeeds and result is some(entry) { @has_entry(entry) }
   claim terminates
   claim never allocates
 
@@ -208,11 +199,8 @@ pub inline fn VebMap.successor(self, key: Int) -> Entry<Int, V>? fails OutOfRang
 pub inline fn VebMap.predecessor(self, key: Int) -> Entry<Int, V>? fails OutOfRange {
   claim fails == not @accepts(key)
   claim if fails OutOfRange(refusal) { refusal == @refusal_of(key) }
-  claim if succeeds and result is some(entry) { @has_entry(entry) and entry.key < key }
-  claim every other: Int {
-    if succeeds and @is_used(other) and other < key { result is some(entry) and other <= entry.key }
-  }
-
+  claim if succeeds { @is_last_in(result?.key, none, key - 1) }
+  claim if succeeds and result is some(entry) { @has_entry(entry) }
   claim terminates
   claim never allocates
 
@@ -509,9 +497,7 @@ pub spec fn VebMap.has_entry(self, entry: Entry<Int, V>) -> Bool {
 }
 
 pub spec fn VebMap.differs_only_at(self, key: Int, before: VebMap<V>) -> Bool {
-  @width == before.width and every other: Int {
-    other == key or identical(@value_at(other), before.value_at(other))
-  }
+  @differs_only_at_pair(key, key, before)
 }
 
 pub spec fn VebMap.differs_only_at_pair(self, one: Int, two: Int, before: VebMap<V>) -> Bool {
