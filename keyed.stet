@@ -119,8 +119,9 @@ pub inline fn KeyedMap.position_of(self, key: K) -> Position { Position { number
 // Does what `move` does, given the old key's position. To move an entry that a search found without
 // copying its key, write `map.move_from(map.position_of(entry.key), new_key)`.
 //
-// Its claims are on `move`, which only calls this, since they're about a key and a position has
-// none. `keyed_move_both_ways` in proved.stet proves that the two agree.
+// A move's claims are about the old key, which a position doesn't keep. So they're on `move`, and
+// prove this code, since `move` only calls it. In laws/keyed_moves.stet, `move_from_matches_move`
+// proves that a caller gets the same from both.
 pub inline fn KeyedMap.move_from(edit self, position: Position, take new_key: K) -> MoveOutcome<V>
     fails OutOfRange {
   to = @to_int(new_key)
